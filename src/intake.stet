@@ -1,15 +1,17 @@
-// Receives datagrams and saves them. Those are two tasks with a queue between them, so that a slow
-// disk doesn't make a datagram seem to have arrived later than it did.
+// Receives traps and saves them. Those are two tasks with a queue between them, so that a slow
+// disk doesn't make a trap seem to have arrived later than it did.
 import addr
 import net
 import queue
 import tasks
 import server/rules
-import ./state { database }
+import ./ber
+import ./state { Arrival, database }
+import ./trap
 
 const max_datagram_size = 65_535  // UDP can't carry more.
 const inbox_size = 4_096
-const batch_size = 256
+const batch_size = 128  // Even the largest traps then fit in one change to the store.
 
 pub data Datagram { sender: addr.Addr, arrived: Moment, bytes: List<u8> }
 
@@ -21,6 +23,15 @@ fn inbox(take request: queue.Request<Datagram>) -> queue.Response<Datagram> {
   Inbox.handle(request)
 }
 
+// Discarded datagrams are counted and not logged, since anyone can send a flood of them.
+pub shared port Discards = Tally { add, lines }
+
+pub data Tally { counts: Map<Text, Int> = Map() }
+
+fn Tally.add(edit self, reason: Str, count: Size) { @counts.get_or_insert(reason, 0) += count }
+
+fn Tally.lines(self) -> List<Text> { @counts.map((reason, count) => "{count}  {reason}") }
+
 // Runs until it's canceled.
 pub fn receive(socket: net.Socket) {
   var buffer = List<u8>()
@@ -30,7 +41,8 @@ pub fn receive(socket: net.Socket) {
     match Udp.receive(socket, edit buffer, max_datagram_size) {
       :ok(_, peer) => {
         sender = (peer.endpoint() else panic("a UDP sender has an address")).address.unmapped()
-        _ = queue.try_put(inbox, Datagram { sender, arrived: Clock.now(), bytes: copy buffer[..] })
+        datagram = Datagram { sender, arrived: Clock.now(), bytes: copy buffer[..] }
+        if not queue.try_put(inbox, datagram) { Discards.add("it came faster than we can save", 1) }
       }
       :refused | :timed_out | :canceled => {}
       :closed | :malformed => {
@@ -46,10 +58,47 @@ pub fn finish() { queue.close(inbox) }
 
 pub fn save() {
   while queue.pop_many(inbox, batch_size) is :ok(datagrams) {
-    database.change(rules.no_caller(), (state, _) => {
-      for datagram in datagrams { _ = state.record("{datagram.sender}", datagram.arrived) }
-    }) catch e {
-      Log.line("{datagrams.size} traps may not have been saved: {e}")
+    arrivals = datagrams.filter_map(datagram => decode(datagram))
+    if not arrivals.is_empty() { save_batch(arrivals) }
+  }
+}
+
+fn decode(datagram: Datagram) -> Arrival? {
+  decoded = trap.decode(datagram.bytes) catch e {
+    match e {
+      ber.Malformed(reason) => Discards.add(reason.message, 1)
+      trap.NotATrap(reason) => Discards.add(reason.message, 1)
     }
+
+    return none
+  }
+
+  // A trap names its own device, which matters when a gateway forwards it. A device that doesn't
+  // know its address puts 0.0.0.0 there.
+  address = if decoded.agent == :v4(0) { datagram.sender } else { decoded.agent }
+  Arrival {
+    inverter: "{address}",
+    at: datagram.arrived,
+    ticks: decoded.ticks,
+    summary: decoded.summary(),
+  }
+}
+
+// A batch that can't be saved is dropped, just as the network might have dropped it.
+fn save_batch(arrivals: [Arrival]) {
+  refused = database.change(rules.no_caller(), (state, _) => {
+    var count = 0
+    for arrival in arrivals {
+      if not state.record(arrival) { count += 1 }
+    }
+
+    count
+  }) catch e {
+    Log.line("{arrivals.size} traps may not have been saved: {e}")
+    return Discards.add("saving it failed, as the log explains", arrivals.size)
+  }
+
+  if refused > 0 {
+    Discards.add("there's no room for another inverter", refused)
   }
 }

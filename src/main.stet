@@ -5,7 +5,8 @@ import system
 import tasks
 import server/listener
 import server/saved_state
-import ./intake { Inbox }
+import server/saved_state_disk
+import ./intake { Discards, Inbox }
 import ./review
 import ./state { database }
 
@@ -17,7 +18,7 @@ data Options is cli.Cli {
 
 fn serve(options: Options) {
   socket = net.listen_udp(options.listen.host, options.listen.port)
-  with Inbox = intake.new_inbox() {
+  with Inbox = intake.new_inbox(), Discards = intake.Tally {} {
     _ = tasks.all(() => listen(socket, options.port), intake.save)
   }
 }
@@ -42,7 +43,7 @@ fn listen(socket: net.Socket, review_port: net.Port) {
 fn main() {
   system.private_file_modes()  // so that this machine's other users can't read what it saves
   options = cli.read<Options>("collector")
-  with saved_state.Store = database.open_in(options.data.path(), saved_state.Options {}) {
+  with saved_state.Store = saved_state_disk.open_in(database, options.data.path()) {
     database.upkeep().run(() => serve(options))
   }
 }

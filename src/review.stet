@@ -1,19 +1,38 @@
 // The review port. A client sends one request as a line, and gets lines of text back. The last of
 // them is "end", or else begins with "error: ".
+import addr
+import error
 import net
 import server/listener
-import ./state { database }
+import server/store
+import ./intake { Discards }
+import ./show
+import ./state { State, database }
 
 const max_line_size = 256
 
+// A trap's line can take a few hundred KB, so few are read at a time.
+const traps_per_read = 8
+
 pub const options: listener.Options = listener.Options { shutdown_timeout: 4s }
+
+table Refusal      | message: Str {
+  unknown_request  | "unknown request"
+  unknown_inverter | "no trap has come from that address"
+}
 
 pub fn handle_connection(edit connection: listener.Connection) {
   connection.mark_idle()
-  line = connection.read_line(max_line_size)
-  if line != "inverters" { return connection.send("error: unknown request\n") }
-  for (address, inverter) in database.state().inverters.all().to_list() {
-    connection.send("{address} {inverter.traps} {inverter.heard}\n")
+  request = connection.read_line(max_line_size).utf8_lossy()
+  respond(edit connection, request) catch e {
+    match e {
+      Refusal(refusal) => return connection.send("error: {refusal.message}\n")
+      error.Error(failure) => {
+        Log.line("can't read the saved data: {failure}")
+        return connection.send("error: the saved data can't be read\n")
+      }
+      listener.EndReason(reason) => fail reason
+    }
   }
 
   connection.send("end\n")
@@ -21,3 +40,46 @@ pub fn handle_connection(edit connection: listener.Connection) {
 
 // A client can tell that a reply was cut short by its last line, so nothing more is sent.
 pub fn send_goodbye(_socket: net.Conn, _reason: listener.EndReason) {}
+
+fn respond(edit connection: listener.Connection, request: Str) {
+  snapshot = database.state()
+  match request.words().list() {
+    ["inverters"] => list_inverters(edit connection, snapshot)
+    ["traps", address] => list_traps(edit connection, snapshot, known_inverter(snapshot, address))
+    ["discarded"] => for line in Discards.lines() { connection.send("{line}\n") }
+    else => fail Refusal.unknown_request
+  }
+}
+
+// Returns the address as it's spelled in the tables.
+fn known_inverter(snapshot: State, address: Str) -> Text {
+  key = "{(addr.parse(address) else fail Refusal.unknown_inverter).unmapped()}"
+  if not snapshot.inverters.has(key) { fail Refusal.unknown_inverter }
+  key
+}
+
+fn list_inverters(edit connection: listener.Connection, snapshot: State) {
+  var addresses = snapshot.inverters.all().keys()
+  addresses.sort_by(address => (address.size, address[..]))  // so that .9 comes before .10
+  for address in addresses {
+    inverter = snapshot.inverters.get(address) else panic("its key is in the snapshot")
+    connection.send("{show.inverter_line(address, inverter)}\n")
+  }
+}
+
+fn list_traps(edit connection: listener.Connection, snapshot: Frozen<State>, address: Str) {
+  var next = 0
+  loop {
+    start = next
+    rows = store.read_state(copy snapshot, state => {
+      state.traps.all().under(address).from((address, start)).limit(traps_per_read).to_list()
+    })
+
+    for ((_, number), trap) in rows {
+      connection.send("{show.trap_line(trap)}\n")
+      next = number + 1
+    }
+
+    if rows.size < traps_per_read { return }
+  }
+}
