@@ -1,0 +1,72 @@
+// Compares a trap's timestamp with the time that it arrived. All of the tolerances are here.
+must not panic
+
+// The longest that the network is expected to hold a trap.
+pub const max_delay = 30s
+
+// How much the delay varies when the network is working well.
+pub const jitter = 2s
+
+// A start trap that's sent later than this after the counter's zero doesn't announce that start.
+const announcement_window = 10m
+
+// The counter has 32 bits, so it rolls over after about 497 days.
+const counter_period: Duration = 10ms * (1 << 32)
+
+// How far an inverter's clock may stray from ours in this time. One that's 0.1% slow loses a tick
+// for each 999 that it counts. The constant part covers rounding, and drift during a delay.
+pub fn drift(elapsed: Duration) -> Duration { elapsed.abs() / 999 + 100ms }
+
+pub type Start = cold | warm
+
+// What matters about a trap for telling whether its inverter restarted.
+pub data Sighting {
+  arrived: Moment,
+  ticks: u32,
+  start: Start? = none,
+  is_copy: Bool = false,  // whether the very same bytes arrived a short while ago
+}
+
+pub fn Sighting.uptime(self) -> Duration { 10ms * @ticks }
+
+// When the counter was at zero, if the trap came straight here. A delay makes this too late.
+pub fn Sighting.zero(self) -> Moment { @arrived - @uptime() }
+
+pub fn Sighting.is_announcement(self) -> Bool {
+  @start is not none and @uptime() <= announcement_window
+}
+
+// Whether the counter was at zero after this moment, even if the trap was delayed.
+pub fn Sighting.surely_began_after(self, moment: Moment) -> Bool {
+  @zero() - moment > max_delay + drift(@uptime())
+}
+
+// Whether the counter could have been at zero after a trap was sent, given when that one arrived.
+pub fn Sighting.may_have_begun_after(self, heard: Moment, tolerance: Duration) -> Bool {
+  heard - @zero() <= tolerance + drift(@uptime())
+}
+
+// A running counter, which is known from the newest trap that showed it.
+pub data Counter { heard: Moment, ticks: u32 }
+
+pub fn Sighting.counter(self) -> Counter { Counter { heard: @arrived, ticks: @ticks } }
+
+// How far a trap's timestamp is behind what the counter should read by now. It's negative if the
+// timestamp is ahead. Whole turns of the counter are left out, so a rollover makes no difference.
+pub fn Counter.lag(self, trap: Sighting) -> Duration {
+  behind = 10ms * @ticks + (trap.arrived - @heard) - trap.uptime()
+  behind - (behind + counter_period / 2).round_down(counter_period)
+}
+
+// Whether a trap could be from this counter, if delays vary by no more than the tolerance.
+pub fn Counter.fits(self, trap: Sighting, tolerance: Duration) -> Bool {
+  @lag(trap).abs() <= tolerance + drift(trap.arrived - @heard)
+}
+
+// How long after the counter's newest trap this one was sent, supposing that it fits. It's negative
+// for a trap that was overtaken.
+pub fn Counter.advance(self, trap: Sighting) -> Duration { (trap.arrived - @heard) - @lag(trap) }
+
+pub fn Counter.rolls_over_before(self, trap: Sighting) -> Bool {
+  10ms * @ticks + @advance(trap) >= counter_period
+}
