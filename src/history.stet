@@ -1,0 +1,18 @@
+// What an inverter's history is made of.
+import ./timing { Start }
+
+// Why it isn't clear whether an inverter restarted.
+pub table Doubt       | message: Str {
+  late_or_restart     | "either a trap was delayed, or it restarted again within seconds"
+  fell_back           | "its timestamp fell back, to a start from before it was last heard"
+  off_pace            | "its timestamp doesn't match the time that has passed"
+  start_without_reset | "it sent a start trap, but its timestamp didn't reset"
+}
+
+pub type Event =
+  | already_running  // the start that came before the inverter's first trap
+  | restart(Start?)  // This holds none until the restart's announcement arrives.
+  | rollover
+  | doubt(Doubt)
+
+pub data Entry { at: Moment, event: Event }

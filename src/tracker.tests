@@ -1,0 +1,125 @@
+import ./timing { Start }
+
+const turn: Duration = 10ms * (1 << 32)
+
+fn at(time: Duration) -> Moment { Moment.from_seconds(1_800_000_000) + time }
+
+// An ordinary trap that arrives at this time, from an inverter that had been up this long.
+fn trap(arrived: Duration, uptime: Duration) -> Sighting {
+  Sighting { arrived: at(arrived), ticks: u32.wrap(uptime / 10ms) }
+}
+
+fn cold(arrived: Duration, uptime: Duration) -> Sighting {
+  Sighting { ..trap(arrived, uptime), start: :cold }
+}
+
+fn warm(arrived: Duration, uptime: Duration) -> Sighting {
+  Sighting { ..trap(arrived, uptime), start: :warm }
+}
+
+fn again(original: Sighting) -> Sighting { Sighting { ..original, is_copy: true } }
+
+fn entry(time: Duration, event: Event) -> Entry { Entry { at: at(time), event } }
+
+// The verdicts leave out the first trap's.
+data Story { verdicts: List<Verdict> = [], history: List<Entry> }
+
+fn play(traps: [Sighting]) -> Story {
+  (first, opening) = begin(traps[0])
+  var tracker = copy first, story = Story { history: opening.added }
+  for sighting in traps[1..] {
+    outcome = tracker.observe(sighting)
+    story.verdicts.push(outcome.verdict)
+    if outcome.revised is some(event) {
+      start = story.history.find_last_where(it => it.event is :restart(_) | :already_running)
+      story.history[start else panic("a run has a start")].event = event
+    }
+
+    story.history.extend(outcome.added)
+  }
+
+  story
+}
+
+test "an announced restart is dated by its timestamp" {
+  story = play([trap(0s, 5h), warm(1h, 4s), trap(2h, 1h + 4s)])
+  expect story.verdicts == [:restart, :in_order]
+  expect story.history == [entry(-5h, :already_running), entry(1h - 4s, :restart(:warm))]
+}
+
+test "a restart whose announcement is lost is counted, even if the timestamp went up" {
+  uptime = each(1s, 10h)
+  story = play([cold(1s, 1s), trap(1h, 1h), trap(24h, uptime)])
+  expect story.history == [entry(0s, :restart(:cold)), entry(24h - uptime, :restart(none))]
+}
+
+test "an announcement that's overtaken doesn't count again" {
+  story = play([trap(0s, 5h), trap(1h + 3s, 3s), cold(1h + 20s, 1s)])
+  expect story.verdicts == [:restart, :announcement]
+  expect story.history[1..] == [entry(1h, :restart(:cold))]
+}
+
+test "an inverter's first start counts once it's announced" {
+  expect play([trap(3s, 3s), cold(5s, 1s)]).history == [entry(0s, :restart(:cold))]
+}
+
+test "duplicates and late traps aren't counted" {
+  story = play([
+    cold(1s, 1s),
+    again(cold(2s, 1s)),
+    trap(20s, 20s),
+    again(trap(25s, 20s)),
+    trap(26s, 10s),
+    trap(1h, 1h),
+    again(trap(1h + 10m, 1h)),
+  ])
+  expect story.verdicts == [:duplicate, :in_order, :duplicate, :late, :in_order, :duplicate]
+  expect story.history == [entry(0s, :restart(:cold))]
+}
+
+test "a late trap from before a restart doesn't make the next one look like another" {
+  story = play([trap(0s, 5h), cold(11s, 1s), trap(20s, 5h + 5s), trap(30s, 20s)])
+  expect story.verdicts == [:restart, :late, :in_order]
+}
+
+test "the same announcement counts again when it's too late to be a duplicate" {
+  story = play([cold(0s, 0s), again(cold(31s, 0s)), cold(24h, 0s)])
+  expect story.history.map(it => it.at) == [at(0s), at(31s), at(24h)]
+}
+
+test "a second announcement shows a restart within seconds" {
+  story = play([cold(1s, 1s), trap(4s, 4s), warm(6s, 1s)])
+  expect story.history == [entry(0s, :restart(:cold)), entry(5s, :restart(:warm))]
+}
+
+test "a rollover isn't counted, and nor is a late trap from before it" {
+  story =
+    play([trap(0s, turn - 1m), trap(65s, turn + 5s), trap(70s, turn - 5s), trap(2m, turn + 1m)])
+  expect story.verdicts == [:in_order, :late, :in_order]
+  expect story.history[1..] == [entry(65s, :rollover)]
+}
+
+test "a restart near a rollover is counted" {
+  expect play([trap(0s, turn - 1h), trap(30m, 5s)]).verdicts == [:restart]
+  expect play([trap(0s, turn - 1h), trap(2h, 5s)]).verdicts == [:restart]
+
+  // Only the announcement tells this one from the rollover.
+  story = play([trap(0s, turn - 1h), cold(1h + 5s, 5s), again(cold(1h + 6s, 5s))])
+  expect story.verdicts == [:restart, :duplicate]
+}
+
+test "a start trap without a reset is doubtful" {
+  story = play([cold(0s, 0s), warm(1h, 1h), again(warm(1h + 1s, 1h))])
+  expect story.history[1..] == [entry(1h, :doubt(:start_without_reset))]
+}
+
+test "a trap that nothing explains is doubtful" {
+  expect play([cold(0s, 0s), again(cold(10s, 0s))]).verdicts == [:doubtful(:late_or_restart)]
+  expect play([trap(0s, 5h), trap(1s, 1h)]).verdicts == [:doubtful(:fell_back)]
+  expect play([trap(0s, 5h), trap(1s, 6h)]).verdicts == [:doubtful(:off_pace)]
+}
+
+test "a steady delay isn't taken for a restart" {
+  story = play([cold(0s, 0s), trap(1m + 5s, 1m), trap(2m + 5s, 2m)])
+  expect story.verdicts == [:in_order, :in_order]
+}
