@@ -7,6 +7,7 @@ import tasks
 import server/rules
 import ./ber
 import ./state { Arrival, database }
+import ./timing { Start }
 import ./trap
 
 const max_datagram_size = 65_535  // UDP can't carry more.
@@ -80,8 +81,15 @@ fn decode(datagram: Datagram) -> Arrival? {
     inverter: "{address}",
     at: datagram.arrived,
     ticks: decoded.ticks,
+    start: start_of(decoded.kind),
     summary: decoded.summary(),
   }
+}
+
+table start_of(kind: trap.Kind) -> Start? {
+  :cold_start => :cold
+  :warm_start => :warm
+  else        => none
 }
 
 // A batch that can't be saved is dropped, just as the network might have dropped it.

@@ -1,6 +1,6 @@
 // These tests run the real main on a simulated network, disk and clock.
 import server/scenarios {
-  checkpoint, close, kill, send_sigterm, start, udp_connect_to, write_bytes,
+  checkpoint, close, kill, send_sigterm, start, udp_connect_to, wait, write_bytes,
 }
 import ./packets { Packet, binding, element }
 
@@ -29,19 +29,66 @@ test "traps are kept under their agent's address, or else their sender's" {
     send(Packet { agent: [0, 0, 0, 0] }.bytes())
     send(Packet { specific: 17, ticks: 360_000, bindings: binding(element(4, "hot")) }.bytes())
     expect ask("inverters") == """
-      10.0.0.7         traps 1  last heard 2027-03-01T09:00:00Z
-      10.0.0.10        traps 1  last heard 2027-03-01T09:00:00Z
-      127.0.0.1        traps 1  last heard 2027-03-01T09:00:00Z
+      10.0.0.7         up since 2027-03-01T08:00:00Z  last heard 2027-03-01T09:00:00Z  restarts 0  traps 1
+      10.0.0.10        up since 2027-03-01T08:59:57Z  last heard 2027-03-01T09:00:00Z  restarts 0  traps 1
+      127.0.0.1        up since 2027-03-01T09:00:00Z  last heard 2027-03-01T09:00:00Z  restarts 0  traps 1
       end
 
       """
     expect ask("traps 10.0.0.7") == """
-      2027-03-01T09:00:00Z    0d 01:00:00.00  enterpriseSpecific(17) 1.3.6.1.4.1.32473 1.3.1="hot"
+      2027-03-01T09:00:00Z    0d 01:00:00.00  first         enterpriseSpecific(17) 1.3.6.1.4.1.32473 1.3.1="hot"
       end
 
       """
     expect scenarios.count_writes_containing("hot") > 0
     expect scenarios.count_writes_containing("hunter2") == 0  // That's the community.
+  })
+}
+
+fn cold_start(ticks: Int) -> List<u8> { Packet { generic: 0, ticks }.bytes() }
+
+fn status(ticks: Int) -> List<u8> { Packet { ticks }.bytes() }
+
+test "each restart is in the history once, though the collector crashed in between" {
+  with_collector(() => {
+    send(status(360_000))
+    wait(5m)
+    send(cold_start(0))
+    kill()
+    start([])
+    send(cold_start(0))    // a duplicate
+    send(status(389_000))  // a late one, from before the restart
+    wait(5m)
+    send(status(6_000))  // The announcement of this restart is lost.
+    wait(5m)
+    send(status(300))
+    send(Packet { generic: 1, ticks: 100 }.bytes())  // This one's announcement is overtaken.
+    expect ask("history 10.0.0.7") == """
+      2027-03-01T08:00:00Z  started, before its first trap (not counted)
+      2027-03-01T09:05:00Z  restart 1: cold start
+      2027-03-01T09:09:00Z  restart 2: its timestamp reset, and no announcement came
+      2027-03-01T09:14:57Z  restart 3: warm start
+      end
+
+      """
+    expect ask("inverters").contains("restarts 3  traps 7\n")
+    traps = ask("traps 10.0.0.7")
+    expect traps.lines()[2].contains("duplicate") and traps.lines()[3].contains("late")
+  })
+}
+
+test "a long history is whole" {
+  with_collector(() => {
+    for _ in 0..101 {
+      send(cold_start(0))
+      wait(31s, jumps: 1)
+    }
+
+    lines = ask("history 10.0.0.7").lines().map(line => copy line)
+    expect lines.size == 102
+    for number in 1..=101 {
+      expect lines[number - 1].ends_with("restart {number}: cold start")
+    }
   })
 }
 
@@ -69,7 +116,7 @@ test "bad datagrams are counted, and don't get in the way of a good one" {
       end
 
       """
-    expect ask("inverters").contains("traps 1 ")
+    expect ask("inverters").contains("traps 1\n")
   })
 }
 

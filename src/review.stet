@@ -13,6 +13,7 @@ const max_line_size = 256
 
 // A trap's line can take a few hundred KB, so few are read at a time.
 const traps_per_read = 8
+const entries_per_read = 100
 
 pub const options: listener.Options = listener.Options { shutdown_timeout: 4s }
 
@@ -45,6 +46,9 @@ fn respond(edit connection: listener.Connection, request: Str) {
   snapshot = database.state()
   match request.words().list() {
     ["inverters"] => list_inverters(edit connection, snapshot)
+    ["history", address] => {
+      list_history(edit connection, snapshot, known_inverter(snapshot, address))
+    }
     ["traps", address] => list_traps(edit connection, snapshot, known_inverter(snapshot, address))
     ["discarded"] => for line in Discards.lines() { connection.send("{line}\n") }
     else => fail Refusal.unknown_request
@@ -64,6 +68,21 @@ fn list_inverters(edit connection: listener.Connection, snapshot: State) {
   for address in addresses {
     inverter = snapshot.inverters.get(address) else panic("its key is in the snapshot")
     connection.send("{show.inverter_line(address, inverter)}\n")
+  }
+}
+
+fn list_history(edit connection: listener.Connection, snapshot: Frozen<State>, address: Str) {
+  inverter = snapshot.inverters.get(address) else panic("the inverter is known")
+  var restarts = 0
+  for start in 0..inverter.entries by entries_per_read {
+    entries = store.read_state(copy snapshot, state => {
+      state.history.all().under(address).from((address, start)).limit(entries_per_read).values()
+    })
+
+    for entry in entries {
+      if entry.event is :restart(_) { restarts += 1 }
+      connection.send("{show.entry_line(entry, restarts)}\n")
+    }
   }
 }
 

@@ -1,6 +1,8 @@
 // The text of the listings.
 import time
+import ./history { Entry }
 import ./state { Inverter, StoredTrap }
+import ./tracker { Verdict }
 
 // Times are only good to about a second, so they're shown without a fraction.
 fn date(moment: Moment) -> Text { "{time.format(moment.round_down(1s)).cut('.').0}Z" }
@@ -16,9 +18,35 @@ expect uptime(0s) == "0d 00:00:00.00"
 expect uptime(10ms * 4_294_967_295) == "497d 02:27:52.95"
 
 pub fn inverter_line(address: Str, inverter: Inverter) -> Text {
-  "{address.pad_end(15)}  traps {inverter.traps}  last heard {date(inverter.heard)}"
+  counts = "restarts {inverter.restarts}  traps {inverter.traps}"
+  started = date(inverter.tracker.run.started)
+  "{address.pad_end(15)}  up since {started}  last heard {date(inverter.heard)}  {counts}"
+}
+
+// `restarts` counts the restarts up to this entry, and including it.
+pub fn entry_line(entry: Entry, restarts: Int) -> Text {
+  what = match entry.event {
+    :already_running => "started, before its first trap (not counted)"
+    :restart(some(start)) => "restart {restarts}: {start.name} start"
+    :restart(none) => "restart {restarts}: its timestamp reset, and no announcement came"
+    :rollover => "its timestamp rolled over (not counted)"
+    :doubt(doubt) => "doubtful: {doubt.message} (not counted)"
+  }
+
+  "{date(entry.at)}  {what}"
+}
+
+table label(verdict: Verdict) -> Str {
+  :first        => "first"
+  :in_order     => "in order"
+  :duplicate    => "duplicate"
+  :late         => "late"
+  :restart      => "restart"
+  :announcement => "announcement"
+  :doubtful(_)  => "doubtful"
 }
 
 pub fn trap_line(trap: StoredTrap) -> Text {
-  "{date(trap.arrived)}  {uptime(10ms * trap.ticks).pad_start(16)}  {trap.summary}"
+  timestamp = uptime(10ms * trap.ticks).pad_start(16)
+  "{date(trap.arrived)}  {timestamp}  {label(trap.verdict).pad_end(12)}  {trap.summary}"
 }

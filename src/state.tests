@@ -1,5 +1,6 @@
 fn arrival(inverter: Str, seconds: Int) -> Arrival {
-  Arrival { inverter, at: Moment.from_seconds(seconds), ticks: u32(100 * seconds), summary: "" }
+  at = Moment.from_seconds(seconds)
+  Arrival { inverter, at, ticks: u32(100 * seconds), start: none, summary: "" }
 }
 
 test "only an inverter's own traps push out its oldest" {
@@ -18,4 +19,34 @@ test "known inverters are still heard when there's no room for new ones" {
   expect not state.record(arrival("b", 1), quotas)
   expect state.record(arrival("a", 2), quotas)
   expect state.traps.all().keys() == [("a", 0), ("a", 1)]
+}
+
+test "a copy has the same inverter and contents, and comes within an hour" {
+  var state = State {}
+  original = arrival("a", 5)
+  expect state.record(original)
+  expect state.has_original_of(Arrival { ..original, at: original.at + 1h })
+  expect not state.has_original_of(Arrival { ..original, at: original.at + 1h + 1s })
+  expect not state.has_original_of(Arrival { ..original, inverter: "b" })
+  expect not state.has_original_of(Arrival { ..original, ticks: 501 })
+  expect not state.has_original_of(Arrival { ..original, summary: "other" })
+}
+
+// Returns whether the rules allow this edit, to a history that has one entry at time 0.
+fn is_allowed(make_edit: fn(edit State)) -> Bool {
+  var before = State {}
+  expect before.record(arrival("a", 5))
+  var after = copy before, tx = saved_state.fake_tx("", Moment.epoch())
+  make_edit(edit after)
+  saved_state.run_rules(before, after, edit tx)
+  tx.broken_rule is none
+}
+
+fn entry_at(seconds: Int) -> Entry { Entry { at: Moment.from_seconds(seconds), event: :rollover } }
+
+test "history can't be removed, redated or put out of order" {
+  expect is_allowed(state => state.history.put(("a", 1), entry_at(0)))
+  expect not is_allowed(state => state.history.put(("a", 1), entry_at(-1)))
+  expect not is_allowed(state => state.history.put(("a", 0), entry_at(1)))
+  expect not is_allowed(state => state.history.remove(("a", 0)))
 }
