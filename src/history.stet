@@ -13,6 +13,7 @@ pub type Event =
   | already_running  // the start that came before the inverter's first trap
   | restart(Start?)  // This holds none until the restart's announcement arrives.
   | rollover
+  | counter_jump  // The timestamp skipped ahead or stood still, and then ran on from there.
   | doubt(Doubt)
 
 pub data Entry { at: Moment, event: Event }

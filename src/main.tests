@@ -29,9 +29,9 @@ test "traps are kept under their agent's address, or else their sender's" {
     send(Packet { agent: [0, 0, 0, 0] }.bytes())
     send(Packet { specific: 17, ticks: 360_000, bindings: binding(element(4, "hot")) }.bytes())
     expect ask("inverters") == """
-      10.0.0.7         up since 2027-03-01T08:00:00Z  last heard 2027-03-01T09:00:00Z  restarts 0  traps 1
-      10.0.0.10        up since 2027-03-01T08:59:57Z  last heard 2027-03-01T09:00:00Z  restarts 0  traps 1
-      127.0.0.1        up since 2027-03-01T09:00:00Z  last heard 2027-03-01T09:00:00Z  restarts 0  traps 1
+      10.0.0.7         up since 2027-03-01T08:00:00Z  last heard 2027-03-01T09:00:00Z  restarts 0  doubts 0  traps 1
+      10.0.0.10        up since 2027-03-01T08:59:57Z  last heard 2027-03-01T09:00:00Z  restarts 0  doubts 0  traps 1
+      127.0.0.1        up since 2027-03-01T09:00:00Z  last heard 2027-03-01T09:00:00Z  restarts 0  doubts 0  traps 1
       end
 
       """
@@ -71,9 +71,29 @@ test "each restart is in the history once, though the collector crashed in betwe
       end
 
       """
-    expect ask("inverters").contains("restarts 3  traps 7\n")
+    expect ask("inverters").contains("restarts 3  doubts 0  traps 7\n")
     traps = ask("traps 10.0.0.7")
     expect traps.lines()[2].contains("duplicate") and traps.lines()[3].contains("late")
+  })
+}
+
+test "a doubt is shown until a later trap settles it" {
+  with_collector(() => {
+    send(cold_start(0))
+    wait(10s)
+    send(cold_start(0))
+    expect ask("inverters").contains("restarts 1  doubts 1")
+    expect ask("history 10.0.0.7") == """
+      2027-03-01T09:00:00Z  restart 1: cold start
+      2027-03-01T09:00:10Z  doubtful: either a trap was delayed, or it restarted again within seconds (not counted); later traps may settle this
+      end
+
+      """
+
+    wait(1m)
+    send(status(6_000))
+    expect ask("inverters").contains("restarts 2  doubts 0")
+    expect ask("history 10.0.0.7").ends_with("2027-03-01T09:00:10Z  restart 2: cold start\nend\n")
   })
 }
 

@@ -84,6 +84,10 @@ fn list_history(edit connection: listener.Connection, snapshot: Frozen<State>, a
       connection.send("{show.entry_line(entry, restarts)}\n")
     }
   }
+
+  if inverter.tracker.open_doubt() is some(doubt) {
+    connection.send("{show.open_doubt_line(doubt)}\n")
+  }
 }
 
 fn list_traps(edit connection: listener.Connection, snapshot: Frozen<State>, address: Str) {

@@ -18,7 +18,8 @@ expect uptime(0s) == "0d 00:00:00.00"
 expect uptime(10ms * 4_294_967_295) == "497d 02:27:52.95"
 
 pub fn inverter_line(address: Str, inverter: Inverter) -> Text {
-  counts = "restarts {inverter.restarts}  traps {inverter.traps}"
+  doubts = inverter.doubts + (if inverter.tracker.open_doubt() is none { 0 } else { 1 })
+  counts = "restarts {inverter.restarts}  doubts {doubts}  traps {inverter.traps}"
   started = date(inverter.tracker.run.started)
   "{address.pad_end(15)}  up since {started}  last heard {date(inverter.heard)}  {counts}"
 }
@@ -30,20 +31,26 @@ pub fn entry_line(entry: Entry, restarts: Int) -> Text {
     :restart(some(start)) => "restart {restarts}: {start.name} start"
     :restart(none) => "restart {restarts}: its timestamp reset, and no announcement came"
     :rollover => "its timestamp rolled over (not counted)"
+    :counter_jump => "its timestamp jumped or paused, and ran on from there (not counted)"
     :doubt(doubt) => "doubtful: {doubt.message} (not counted)"
   }
 
   "{date(entry.at)}  {what}"
 }
 
+pub fn open_doubt_line(entry: Entry) -> Text {
+  "{entry_line(entry, 0)}; later traps may settle this"
+}
+
 table label(verdict: Verdict) -> Str {
-  :first        => "first"
-  :in_order     => "in order"
-  :duplicate    => "duplicate"
-  :late         => "late"
-  :restart      => "restart"
-  :announcement => "announcement"
-  :doubtful(_)  => "doubtful"
+  :first                              => "first"
+  :in_order                           => "in order"
+  :duplicate                          => "duplicate"
+  :late                               => "late"
+  :restart                            => "restart"
+  :announcement                       => "announcement"
+  :doubtful(_)                        => "doubtful"
+  :confirms_restart or :confirms_jump => "confirmation"
 }
 
 pub fn trap_line(trap: StoredTrap) -> Text {

@@ -23,6 +23,15 @@ pub data Inverter {
   traps: Size = 0,
   entries: Size = 0,
   restarts: Size = 0,
+  doubts: Size = 0,
+}
+
+fn Inverter.tally(edit self, event: Event, change: Int) {
+  match event {
+    :restart(_) => @restarts += change
+    :doubt(_) => @doubts += change
+    :already_running | :rollover | :counter_jump => {}
+  }
 }
 
 pub data StoredTrap { arrived: Moment, ticks: u32, summary: Text, verdict: Verdict }
@@ -75,7 +84,7 @@ pub fn State.record(edit self, arrival: Arrival, quotas: Quotas = Quotas {}) -> 
   for entry in outcome.added {
     @history.insert((address, inverter.entries), entry)
     inverter.entries += 1
-    if entry.event is :restart(_) { inverter.restarts += 1 }
+    inverter.tally(entry.event, 1)
   }
 
   trap = StoredTrap { arrived: at, ticks, summary, verdict: outcome.verdict }
@@ -111,8 +120,8 @@ fn State.revise_start(edit self, address: Str, edit inverter: Inverter, event: E
   for number in reverse 0..inverter.entries {
     entry = @history.get((address, number)) else panic("history is never removed")
     if entry.event is not :restart(_) | :already_running { continue }
-    if entry.event is :restart(_) { inverter.restarts -= 1 }
-    if event is :restart(_) { inverter.restarts += 1 }
+    inverter.tally(entry.event, -1)
+    inverter.tally(event, 1)
     return @history.put((address, number), Entry { ..entry, event })
   }
 

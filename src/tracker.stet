@@ -3,7 +3,7 @@ must not panic
 
 import server/store
 import ./history { Doubt, Entry, Event }
-import ./timing { Counter, Sighting, jitter, max_delay }
+import ./timing { Counter, Sighting, Start, jitter, max_delay }
 
 // What a trap turned out to be.
 pub type Verdict =
@@ -14,16 +14,36 @@ pub type Verdict =
   | restart
   | announcement  // of a start that's already in the history
   | doubtful(Doubt)
+  | confirms_restart  // that an earlier trap had left in doubt
+  | confirms_jump
 
 // The time from one start to the next.
-pub data Run { started: Moment, is_announced: Bool, counter: Counter }
+pub data Run { started: Moment, announcement: Start?, counter: Counter }
+
+// The run that a doubtful trap would be from, if it's taken at its word. Later traps show whether
+// that run's counter or the current one's is really running.
+pub data Rival {
+  run: Run,
+  doubt: Doubt,
+  since: Moment,
+  replaced: Entry?,  // the first doubt, if other rivals came before this one and weren't settled
+}
 
 pub type Tracker {
   pub readonly run: Run,
   pub readonly latest: Moment,  // the time of the newest entry in the history
+  pub readonly rival: Rival? = none,
 }
 
 pub Tracker is store.Row
+
+fn Rival.entry(self) -> Entry { @replaced else Entry { at: @since, event: :doubt(@doubt) } }
+
+// A doubt that later traps may yet settle. It's shown after the history.
+pub fn Tracker.open_doubt(self) -> Entry? {
+  entry = (try @rival).entry()
+  Entry { ..entry, at: max(@latest, entry.at) }
+}
 
 // What a trap does to the history. `revised` replaces the event that began the run, and keeps its
 // time. Then the entries in `added` go at the end.
@@ -38,13 +58,14 @@ pub fn begin(trap: Sighting) -> (Tracker, Outcome) {
 }
 
 fn run_of(trap: Sighting) -> Run {
-  Run { started: trap.zero(), is_announced: trap.start is not none, counter: trap.counter() }
+  Run { started: trap.zero(), announcement: trap.start, counter: trap.counter() }
 }
 
 // ## Judging a trap
 
 pub fn Tracker.judge(self, trap: Sighting) -> Verdict {
   if @run.is_reset_by(trap) or @run.is_ended_by_announcement(trap) { return :restart }
+  if @rival is some(rival) and rival.run.suits_better(trap, than: @run) { return rival.judge(trap) }
   if @run.counter.fits(trap, max_delay) { @run.judge_fitting(trap) } else { @judge_stray(trap) }
 }
 
@@ -60,7 +81,7 @@ fn Run.is_reset_by(self, trap: Sighting) -> Bool {
 fn Run.is_ended_by_announcement(self, trap: Sighting) -> Bool {
   if not trap.is_announcement() or trap.is_copy { return false }
   trap.surely_began_after(@started)
-    or (@is_announced and @may_be_cut_short_by(trap) and @counter.advance(trap) <= 0s)
+    or (@announcement is not none and @may_be_cut_short_by(trap) and @counter.advance(trap) <= 0s)
 }
 
 // A trap with an unusual lag may be from a restart that came within seconds of this run's start.
@@ -70,9 +91,22 @@ fn Run.may_be_cut_short_by(self, trap: Sighting) -> Bool {
     and trap.may_have_begun_after(@counter.heard, jitter)
 }
 
+fn Run.suits_better(self, trap: Sighting, than: Run) -> Bool {
+  (@counter.fits(trap, jitter) and not than.counter.fits(trap, jitter))
+    or (@counter.fits(trap, max_delay) and not than.counter.fits(trap, max_delay))
+}
+
+// Traps that were held up together agree with each other too. So a rival has to keep running for
+// longer than a delay can last.
+fn Rival.judge(self, trap: Sighting) -> Verdict {
+  has_lasted = trap.arrived - @since > max_delay and @run.counter.advance(trap) > 0s
+  if not has_lasted { return :doubtful(@doubt) }
+  if @doubt is :off_pace { :confirms_jump } else { :confirms_restart }
+}
+
 fn Run.judge_fitting(self, trap: Sighting) -> Verdict {
   is_newest = @counter.advance(trap) > 0s
-  if trap.is_announcement() and not @is_announced { return :announcement }
+  if trap.is_announcement() and @announcement is none { return :announcement }
 
   // If an ordinary trap's timestamp went up, a lag alone is no reason to suspect a restart.
   if @may_be_cut_short_by(trap) and (trap.start is not none or not is_newest) {
@@ -104,34 +138,94 @@ fn Run.may_have_overtaken(self, trap: Sighting) -> Bool {
 pub fn Tracker.observe(edit self, trap: Sighting) -> Outcome {
   var outcome = Outcome { verdict: @judge(trap) }
   match outcome.verdict {
-    :restart => @restart(run_of(trap), :restart(trap.start), edit outcome)
+    :restart if not @rival_fits(trap) => @restart(run_of(trap), edit outcome)
+    :restart | :confirms_restart => {
+      run = @end_doubt(trap, edit outcome)
+      @restart(run, edit outcome)
+    }
+    :confirms_jump => {
+      _ = @end_doubt(trap, edit outcome)
+      @run.counter = trap.counter()
+      @add(trap.arrived, :counter_jump, edit outcome)
+    }
     :announcement => {
-      @run.is_announced = true
+      @run.announcement = trap.start
       outcome.revised = :restart(trap.start)
       @follow(trap, edit outcome)
     }
     :in_order => @follow(trap, edit outcome)
     :doubtful(:start_without_reset) => {
       @follow(trap, edit outcome)
+      @leave_in_doubt(trap.arrived, edit outcome)
       @add(trap.arrived, :doubt(:start_without_reset), edit outcome)
     }
-    :doubtful(doubt) => @add(trap.arrived, :doubt(doubt), edit outcome)
+    :doubtful(doubt) => @suspect(trap, doubt)
     :first | :duplicate | :late => {}
   }
 
   outcome
 }
 
-fn Tracker.restart(edit self, run: Run, event: Event, edit outcome: Outcome) {
-  @add(run.started, event, edit outcome)
+fn Tracker.restart(edit self, run: Run, edit outcome: Outcome) {
+  @leave_in_doubt(run.started, edit outcome)
+  @add(run.started, :restart(run.announcement), edit outcome)
   @run = run
 }
 
 // Later traps are measured against the newest one, so that drift doesn't build up.
 fn Tracker.follow(edit self, trap: Sighting, edit outcome: Outcome) {
   if @run.counter.advance(trap) <= 0s { return }
+
+  // If this counter is plainly still running, there was no restart. If the trap suits both, later
+  // ones won't tell them apart any better.
+  if @rival is some(rival) and @run.suits_better(trap, than: rival.run) { @rival = none }
+  @leave_in_doubt(trap.arrived, edit outcome)
+
   if @run.counter.rolls_over_before(trap) { @add(trap.arrived, :rollover, edit outcome) }
   @run.counter = trap.counter()
+}
+
+// Returns the run as it is once this trap of its own has arrived.
+fn Run.after(self, trap: Sighting) -> Run {
+  Run {
+    started: @started,
+    announcement: if trap.is_announcement() {
+      @announcement else trap.start
+    } else {
+      @announcement
+    },
+    counter: if @counter.advance(trap) > 0s { trap.counter() } else { @counter },
+  }
+}
+
+fn Tracker.suspect(edit self, trap: Sighting, doubt: Doubt) {
+  @rival = if @rival is some(rival) and rival.run.suits_better(trap, than: @run) {
+    Rival { ..rival, run: rival.run.after(trap) }
+  } else {
+    Rival { run: run_of(trap), doubt, since: trap.arrived, replaced: @rival?.entry() }
+  }
+}
+
+fn Tracker.rival_fits(self, trap: Sighting) -> Bool {
+  @rival is some(rival) and rival.run.counter.fits(trap, jitter)
+}
+
+// Ends the doubt about the rival's run, which this trap has shown to be real, and returns that run.
+fn Tracker.end_doubt(edit self, trap: Sighting, edit outcome: Outcome) -> Run {
+  proved require @rival is not none
+
+  rival = @rival.take() else panic("there is a rival")
+  if rival.replaced is some(entry) {
+    @add(min(entry.at, rival.run.started), entry.event, edit outcome)
+  }
+
+  rival.run.after(trap)
+}
+
+// Gives up on an open doubt, which then stays in the history, no later than `before`.
+fn Tracker.leave_in_doubt(edit self, before: Moment, edit outcome: Outcome) {
+  entry = @rival.take()?.entry() else return
+  @add(min(entry.at, before), entry.event, edit outcome)
 }
 
 // A start's time is an estimate, so it can come out a little before the entry that it follows.

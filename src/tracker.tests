@@ -38,6 +38,7 @@ fn play(traps: [Sighting]) -> Story {
     story.history.extend(outcome.added)
   }
 
+  if tracker.open_doubt() is some(doubt) { story.history.push(doubt) }
   story
 }
 
@@ -122,4 +123,59 @@ test "a trap that nothing explains is doubtful" {
 test "a steady delay isn't taken for a restart" {
   story = play([cold(0s, 0s), trap(1m + 5s, 1m), trap(2m + 5s, 2m)])
   expect story.verdicts == [:in_order, :in_order]
+}
+
+test "a doubt is dropped when the old counter turns out to be running" {
+  stray = each(again(cold(10s, 0s)), trap(40s, 6h))
+  expect play([cold(0s, 0s), stray]).history.size == 2
+  expect play([cold(0s, 0s), stray, trap(1m, 1m)]).history == [entry(0s, :restart(:cold))]
+}
+
+test "a backlog of very late traps leaves one doubt, and then none" {
+  backlog = [trap(0s, 5h), trap(1s, 1h), trap(1s, 1h + 1s), trap(1s, 2h), trap(2s, 3h)]
+  expect play(backlog).history[1..] == [entry(1s, :doubt(:fell_back))]
+  expect play(backlog[..] + [trap(1m, 5h + 1m)]).history.size == 1
+}
+
+test "a quick restart is counted once its counter has kept running" {
+  story = play([cold(0s, 0s), again(cold(10s, 0s)), trap(15s, 5s), trap(70s, 1m), trap(130s, 2m)])
+  doubtful: Verdict = :doubtful(:late_or_restart)
+  expect story.verdicts == [doubtful, doubtful, :confirms_restart, :in_order]
+  expect story.history == [entry(0s, :restart(:cold)), entry(10s, :restart(:cold))]
+}
+
+test "a reset is counted even if the trap before it was far too late" {
+  story = play([trap(0s, 5h), trap(1s, 5m), trap(61s, 6m)])
+  expect story.verdicts == [:doubtful(:fell_back), :confirms_restart]
+  expect story.history[1..] == [entry(1s - 5m, :restart(none))]
+}
+
+test "an announcement settles a doubt at once" {
+  story = play([trap(0s, 5h), trap(1s, 5m), cold(2s, 5m + 1s)])
+  expect story.history[1..] == [entry(1s - 5m, :restart(:cold))]
+}
+
+test "a counter that jumped or paused is followed, and isn't counted" {
+  uptime = each(5h + 30m, 9h)
+  story = play([trap(0s, 5h), trap(1h, uptime), trap(2h, uptime + 1h), trap(3h, uptime + 2h)])
+  expect story.verdicts == [:doubtful(:off_pace), :confirms_jump, :in_order]
+  expect story.history[1..] == [entry(2h, :counter_jump)]
+}
+
+test "a doubt that can't be settled stays in the history" {
+  opening = [cold(0s, 0s), again(cold(10s, 0s))]
+  doubt = entry(10s, :doubt(:late_or_restart))
+
+  // A day's drift hides a difference of ten seconds.
+  expect play(opening[..] + [trap(24h, 24h), trap(25h, 25h)]).history[1..] == [doubt]
+  expect play(opening[..] + [cold(24h, 0s)]).history[1..] == [doubt, entry(24h, :restart(:cold))]
+
+  // Only the second of these two quick restarts is confirmed.
+  story = play(opening[..] + [again(cold(20s, 0s)), trap(80s, 1m)])
+  expect story.history[1..] == [doubt, entry(20s, :restart(:cold))]
+}
+
+test "each start of a fast boot loop is counted or doubted" {
+  story = play([cold(0s, 0s), again(cold(20s, 0s)), again(cold(40s, 0s))])
+  expect story.history[1..] == [entry(20s, :doubt(:late_or_restart)), entry(40s, :restart(:cold))]
 }
