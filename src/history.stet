@@ -12,6 +12,7 @@ pub table Doubt       | message: Str {
 pub type Event =
   | already_running  // the start that came before the inverter's first trap
   | restart(Start?)  // This holds none until the restart's announcement arrives.
+  | withdrawn        // It looked like a restart, but the counter from before it kept running.
   | rollover
   | counter_jump  // The timestamp skipped ahead or stood still, and then ran on from there.
   | doubt(Doubt)

@@ -97,6 +97,21 @@ test "a doubt is shown until a later trap settles it" {
   })
 }
 
+test "a replayed announcement stops counting at the next real trap" {
+  with_collector(() => {
+    send(cold_start(0))
+    wait(5m)
+    send(cold_start(0))
+    expect ask("inverters").contains("restarts 2")
+
+    wait(5m)
+    send(status(60_000))
+    expect ask("inverters").contains("up since 2027-03-01T09:00:00Z")
+    expect ask("inverters").contains("restarts 1  doubts 0")
+    expect ask("history 10.0.0.7").contains("2027-03-01T09:05:00Z  a stale trap looked like")
+  })
+}
+
 test "a long history is whole" {
   with_collector(() => {
     for _ in 0..101 {

@@ -30,6 +30,7 @@ pub fn entry_line(entry: Entry, restarts: Int) -> Text {
     :already_running => "started, before its first trap (not counted)"
     :restart(some(start)) => "restart {restarts}: {start.name} start"
     :restart(none) => "restart {restarts}: its timestamp reset, and no announcement came"
+    :withdrawn => "a stale trap looked like a restart, but the old timestamp ran on (not counted)"
     :rollover => "its timestamp rolled over (not counted)"
     :counter_jump => "its timestamp jumped or paused, and ran on from there (not counted)"
     :doubt(doubt) => "doubtful: {doubt.message} (not counted)"
@@ -51,6 +52,7 @@ table label(verdict: Verdict) -> Str {
   :announcement                       => "announcement"
   :doubtful(_)                        => "doubtful"
   :confirms_restart or :confirms_jump => "confirmation"
+  :withdraws_restart                  => "correction"
 }
 
 pub fn trap_line(trap: StoredTrap) -> Text {

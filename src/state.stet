@@ -30,7 +30,7 @@ fn Inverter.tally(edit self, event: Event, change: Int) {
   match event {
     :restart(_) => @restarts += change
     :doubt(_) => @doubts += change
-    :already_running | :rollover | :counter_jump => {}
+    :already_running | :withdrawn | :rollover | :counter_jump => {}
   }
 }
 

@@ -16,6 +16,7 @@ pub type Verdict =
   | doubtful(Doubt)
   | confirms_restart  // that an earlier trap had left in doubt
   | confirms_jump
+  | withdraws_restart
 
 // The time from one start to the next.
 pub data Run { started: Moment, announcement: Start?, counter: Counter }
@@ -33,6 +34,7 @@ pub type Tracker {
   pub readonly run: Run,
   pub readonly latest: Moment,  // the time of the newest entry in the history
   pub readonly rival: Rival? = none,
+  pub readonly previous: Run? = none,
 }
 
 pub Tracker is store.Row
@@ -65,6 +67,7 @@ fn run_of(trap: Sighting) -> Run {
 
 pub fn Tracker.judge(self, trap: Sighting) -> Verdict {
   if @run.is_reset_by(trap) or @run.is_ended_by_announcement(trap) { return :restart }
+  if @is_previous_run_alive(trap) { return :withdraws_restart }
   if @rival is some(rival) and rival.run.suits_better(trap, than: @run) { return rival.judge(trap) }
   if @run.counter.fits(trap, max_delay) { @run.judge_fitting(trap) } else { @judge_stray(trap) }
 }
@@ -89,6 +92,15 @@ fn Run.may_be_cut_short_by(self, trap: Sighting) -> Bool {
   @counter.lag(trap) > 0s
     and not @counter.fits(trap, jitter)
     and trap.may_have_begun_after(@counter.heard, jitter)
+}
+
+// A trap that's held up for longer than max_delay can pass for a restart. It's found out when a
+// trap from the earlier counter arrives on time, well after that counter should have stopped.
+fn Tracker.is_previous_run_alive(self, trap: Sighting) -> Bool {
+  @previous is some(previous)
+    and previous.counter.fits(trap, jitter)
+    and not @run.counter.fits(trap, max_delay)
+    and not @run.may_have_overtaken(trap)
 }
 
 fn Run.suits_better(self, trap: Sighting, than: Run) -> Bool {
@@ -148,6 +160,11 @@ pub fn Tracker.observe(edit self, trap: Sighting) -> Outcome {
       @run.counter = trap.counter()
       @add(trap.arrived, :counter_jump, edit outcome)
     }
+    :withdraws_restart => {
+      @run = @previous.take() else panic("there is a previous run")
+      outcome.revised = :withdrawn
+      @follow(trap, edit outcome)
+    }
     :announcement => {
       @run.announcement = trap.start
       outcome.revised = :restart(trap.start)
@@ -169,6 +186,7 @@ pub fn Tracker.observe(edit self, trap: Sighting) -> Outcome {
 fn Tracker.restart(edit self, run: Run, edit outcome: Outcome) {
   @leave_in_doubt(run.started, edit outcome)
   @add(run.started, :restart(run.announcement), edit outcome)
+  @previous = @run
   @run = run
 }
 

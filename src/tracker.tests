@@ -179,3 +179,14 @@ test "each start of a fast boot loop is counted or doubted" {
   story = play([cold(0s, 0s), again(cold(20s, 0s)), again(cold(40s, 0s))])
   expect story.history[1..] == [entry(20s, :doubt(:late_or_restart)), entry(40s, :restart(:cold))]
 }
+
+test "a restart is withdrawn if the counter from before it keeps running" {
+  story = play([cold(0s, 0s), trap(1m, 1m), again(cold(5m, 0s)), trap(10m, 10m), trap(11m, 11m)])
+  expect story.verdicts == [:in_order, :restart, :withdraws_restart, :in_order]
+  expect story.history == [entry(0s, :restart(:cold)), entry(5m, :withdrawn)]
+}
+
+test "a late trap from before a real restart doesn't withdraw it" {
+  story = play([trap(0s, 5h), cold(10s, 0s), trap(each(10s, 39s, 5m), 5h + 9s), trap(610s, 10m)])
+  expect story.history[1..] == [entry(10s, :restart(:cold))]
+}
