@@ -5,6 +5,7 @@ import net
 import queue
 import tasks
 import server/rules
+import ./arrival_clock { ArrivalClock }
 import ./ber
 import ./state { Arrival, database }
 import ./timing { Start }
@@ -35,6 +36,7 @@ fn Tally.lines(self) -> List<Text> { @counts.map((reason, count) => "{count}  {r
 
 // Runs until it's canceled.
 pub fn receive(socket: net.Socket) {
+  var clock = ArrivalClock(database.state().last_arrival())
   var buffer = List<u8>()
   buffer.reserve(max_datagram_size + 1)
   while not tasks.is_canceled() {
@@ -42,7 +44,7 @@ pub fn receive(socket: net.Socket) {
     match Udp.receive(socket, edit buffer, max_datagram_size) {
       :ok(_, peer) => {
         sender = (peer.endpoint() else panic("a UDP sender has an address")).address.unmapped()
-        datagram = Datagram { sender, arrived: Clock.now(), bytes: copy buffer[..] }
+        datagram = Datagram { sender, arrived: clock.now(), bytes: copy buffer[..] }
         if not queue.try_put(inbox, datagram) { Discards.add("it came faster than we can save", 1) }
       }
       :refused | :timed_out | :canceled => {}

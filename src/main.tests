@@ -1,6 +1,7 @@
 // These tests run the real main on a simulated network, disk and clock.
 import server/scenarios {
-  checkpoint, close, kill, send_sigterm, start, udp_connect_to, wait, write_bytes,
+  checkpoint, close, kill, move_clock, send_sigterm, set_disk_fault, start, udp_connect_to, wait,
+  write_bytes,
 }
 import ./packets { Packet, binding, element }
 
@@ -109,6 +110,55 @@ test "a replayed announcement stops counting at the next real trap" {
     expect ask("inverters").contains("up since 2027-03-01T09:00:00Z")
     expect ask("inverters").contains("restarts 1  doubts 0")
     expect ask("history 10.0.0.7").contains("2027-03-01T09:05:00Z  a stale trap looked like")
+  })
+}
+
+test "setting the machine's clock doesn't make a restart, or hide one" {
+  with_collector(() => {
+    since = checkpoint()
+    send(cold_start(0))
+    move_clock(each(-24h, 24h))
+    wait(1m)
+    send(status(6_000))
+    wait(1m)
+    send(status(100))
+    expect ask("history 10.0.0.7") == """
+      2027-03-01T09:00:00Z  restart 1: cold start
+      2027-03-01T09:01:59Z  restart 2: its timestamp reset, and no announcement came
+      end
+
+      """
+    expect since.was_logged("this machine's clock says")
+  })
+}
+
+test "history doesn't go back if the collector starts with an earlier date" {
+  with_collector(() => {
+    send(cold_start(0))
+    send_sigterm()
+    move_clock(-24h)
+    start([])
+    wait(5m)
+    send(cold_start(0))
+    expect ask("history 10.0.0.7") == """
+      2027-03-01T09:00:00Z  restart 1: cold start
+      2027-03-01T09:05:00Z  restart 2: cold start
+      end
+
+      """
+  })
+}
+
+test "a slow disk doesn't make a trap seem late" {
+  with_collector(() => {
+    send(cold_start(0))
+    set_disk_fault(:slow(1m))
+    send(Packet { agent: [10, 0, 0, 8] }.bytes())
+    wait(1s)
+    send(status(120))
+    set_disk_fault(:ok)
+    wait(5m)
+    expect ask("inverters").contains("restarts 1  doubts 0  traps 2\n")
   })
 }
 

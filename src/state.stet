@@ -72,6 +72,8 @@ pub State is saved_state.Stored {
   }
 }
 
+pub fn State.last_arrival(self) -> Moment? { @inverters.all().map(row => row.value().heard).max() }
+
 // Returns false if the inverter is new, and there's no room for another.
 pub fn State.record(edit self, arrival: Arrival, quotas: Quotas = Quotas {}) -> Bool {
   Arrival { inverter: address, at, ticks, start, summary } = arrival
