@@ -5,3 +5,4 @@ limits src/main.stet
   may listen on $--listen, 127.0.0.1:($--port or 16200)
   may read $BACKUP_SENT
   may edit $--data
+  may connect to 127.0.0.1:($--port or 16200)

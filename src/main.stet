@@ -1,4 +1,5 @@
-// Collects SNMPv1 traps from solar inverters, and works out when each one restarted.
+// Reads the command line, and either runs the collector or asks one that's running.
+import addr
 import cli
 import net
 import system
@@ -6,20 +7,40 @@ import tasks
 import server/listener
 import server/saved_state
 import server/saved_state_disk
+import ./ask
 import ./intake { Discards, Inbox }
 import ./review
 import ./state { database }
 
-data Options is cli.Cli {
-  listen: net.Address,      // the UDP address that inverters send their traps to
-  data: cli.File,           // the folder that holds the history
-  port: net.Port = 16_200,  // the TCP port for reviewing the history, on this machine
+// Collects SNMPv1 traps from solar inverters, and shows when each one restarted.
+data Options {
+  command: Command,
+  port: net.Port = 16_200,  // the collector's TCP port for reviews, on this machine
 }
 
-fn serve(options: Options) {
-  socket = net.listen_udp(options.listen.host, options.listen.port)
-  with Inbox = intake.new_inbox(), Discards = intake.Tally {} {
-    _ = tasks.all(() => listen(socket, options.port), intake.save)
+Options is cli.Cli { command as "COMMAND" }
+
+type Command =
+  | serve(ServeOptions)  // collect traps
+  | inverters  // list the inverters, with how often each has restarted
+  | history(address: addr.Addr)  // list an inverter's restarts, and the doubtful cases
+  | traps(address: addr.Addr)  // list an inverter's latest traps
+  | discarded  // count the datagrams that weren't kept, since the collector started
+
+data ServeOptions {
+  listen: net.Address,  // the UDP address that inverters send their traps to
+  data: cli.File,       // the folder that holds the history
+}
+
+fn serve(options: ServeOptions, review_port: net.Port) {
+  system.private_file_modes()  // so that this machine's other users can't read what it saves
+  with saved_state.Store = saved_state_disk.open_in(database, options.data.path()) {
+    socket = net.listen_udp(options.listen.host, options.listen.port)
+    with Inbox = intake.new_inbox(), Discards = intake.Tally {} {
+      database.upkeep().run(() => {
+        _ = tasks.all(() => listen(socket, review_port), intake.save)
+      })
+    }
   }
 }
 
@@ -40,10 +61,16 @@ fn listen(socket: net.Socket, review_port: net.Port) {
 
 // The exit code is 2 for a bad option, 3 if the data is in use, 4 if it's damaged, and 1 for any
 // other failure.
-fn main() {
-  system.private_file_modes()  // so that this machine's other users can't read what it saves
-  options = cli.read<Options>("collector")
-  with saved_state.Store = saved_state_disk.open_in(database, options.data.path()) {
-    database.upkeep().run(() => serve(options))
+fn main() -> u8 {
+  Options { command, port } = cli.read<Options>("collector") catch e { return cli.report(e) }
+  match command {
+    :serve(options) => {
+      serve(options, port)
+      0
+    }
+    :inverters => ask.run(port, "inverters")
+    :history(address) => ask.run(port, "history {address}")
+    :traps(address) => ask.run(port, "traps {address}")
+    :discarded => ask.run(port, "discarded")
   }
 }

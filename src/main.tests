@@ -1,14 +1,14 @@
 // These tests run the real main on a simulated network, disk and clock.
 import server/scenarios {
-  checkpoint, close, kill, move_clock, send_sigterm, set_disk_fault, start, udp_connect_to, wait,
-  write_bytes,
+  checkpoint, close, kill, move_clock, run_command, send_sigterm, set_disk_fault, start,
+  udp_connect_to, wait, write_bytes,
 }
 import ./packets { Packet, binding, element }
 
 with scenarios
 
 fn with_collector(scene: fn()) {
-  settings: List<Str> = ["--listen", "127.0.0.1:1162", "--data", "data", "--port", "8090"]
+  settings: List<Str> = ["serve", "--listen", "127.0.0.1:1162", "--data", "data", "--port", "8090"]
   scenarios.run(main, settings: settings, scene)
 }
 
@@ -18,8 +18,8 @@ fn send(datagram: [u8], from: Str = "network") {
   expect write_bytes(from, datagram, 100ms).bytes().is_empty()
 }
 
-fn ask(request: Str) -> Text {
-  reply = write_bytes("technician", "{request}\n", 5s).bytes().utf8_lossy()
+fn request(line: Str) -> Text {
+  reply = write_bytes("technician", "{line}\n", 5s).bytes().utf8_lossy()
   close("technician")
   reply
 }
@@ -29,14 +29,14 @@ test "traps are kept under their agent's address, or else their sender's" {
     send(Packet { agent: [10, 0, 0, 10], generic: 3, ticks: 250 }.bytes())
     send(Packet { agent: [0, 0, 0, 0] }.bytes())
     send(Packet { specific: 17, ticks: 360_000, bindings: binding(element(4, "hot")) }.bytes())
-    expect ask("inverters") == """
+    expect request("inverters") == """
       10.0.0.7         up since 2027-03-01T08:00:00Z  last heard 2027-03-01T09:00:00Z  restarts 0  doubts 0  traps 1
       10.0.0.10        up since 2027-03-01T08:59:57Z  last heard 2027-03-01T09:00:00Z  restarts 0  doubts 0  traps 1
       127.0.0.1        up since 2027-03-01T09:00:00Z  last heard 2027-03-01T09:00:00Z  restarts 0  doubts 0  traps 1
       end
 
       """
-    expect ask("traps 10.0.0.7") == """
+    expect request("traps 10.0.0.7") == """
       2027-03-01T09:00:00Z    0d 01:00:00.00  first         enterpriseSpecific(17) 1.3.6.1.4.1.32473 1.3.1="hot"
       end
 
@@ -64,7 +64,7 @@ test "each restart is in the history once, though the collector crashed in betwe
     wait(5m)
     send(status(300))
     send(Packet { generic: 1, ticks: 100 }.bytes())  // This one's announcement is overtaken.
-    expect ask("history 10.0.0.7") == """
+    expect request("history 10.0.0.7") == """
       2027-03-01T08:00:00Z  started, before its first trap (not counted)
       2027-03-01T09:05:00Z  restart 1: cold start
       2027-03-01T09:09:00Z  restart 2: its timestamp reset, and no announcement came
@@ -72,8 +72,8 @@ test "each restart is in the history once, though the collector crashed in betwe
       end
 
       """
-    expect ask("inverters").contains("restarts 3  doubts 0  traps 7\n")
-    traps = ask("traps 10.0.0.7")
+    expect request("inverters").contains("restarts 3  doubts 0  traps 7\n")
+    traps = request("traps 10.0.0.7")
     expect traps.lines()[2].contains("duplicate") and traps.lines()[3].contains("late")
   })
 }
@@ -83,8 +83,8 @@ test "a doubt is shown until a later trap settles it" {
     send(cold_start(0))
     wait(10s)
     send(cold_start(0))
-    expect ask("inverters").contains("restarts 1  doubts 1")
-    expect ask("history 10.0.0.7") == """
+    expect request("inverters").contains("restarts 1  doubts 1")
+    expect request("history 10.0.0.7") == """
       2027-03-01T09:00:00Z  restart 1: cold start
       2027-03-01T09:00:10Z  doubtful: either a trap was delayed, or it restarted again within seconds (not counted); later traps may settle this
       end
@@ -93,8 +93,9 @@ test "a doubt is shown until a later trap settles it" {
 
     wait(1m)
     send(status(6_000))
-    expect ask("inverters").contains("restarts 2  doubts 0")
-    expect ask("history 10.0.0.7").ends_with("2027-03-01T09:00:10Z  restart 2: cold start\nend\n")
+    expect request("inverters").contains("restarts 2  doubts 0")
+    expect request("history 10.0.0.7")
+      .ends_with("2027-03-01T09:00:10Z  restart 2: cold start\nend\n")
   })
 }
 
@@ -103,13 +104,13 @@ test "a replayed announcement stops counting at the next real trap" {
     send(cold_start(0))
     wait(5m)
     send(cold_start(0))
-    expect ask("inverters").contains("restarts 2")
+    expect request("inverters").contains("restarts 2")
 
     wait(5m)
     send(status(60_000))
-    expect ask("inverters").contains("up since 2027-03-01T09:00:00Z")
-    expect ask("inverters").contains("restarts 1  doubts 0")
-    expect ask("history 10.0.0.7").contains("2027-03-01T09:05:00Z  a stale trap looked like")
+    expect request("inverters").contains("up since 2027-03-01T09:00:00Z")
+    expect request("inverters").contains("restarts 1  doubts 0")
+    expect request("history 10.0.0.7").contains("2027-03-01T09:05:00Z  a stale trap looked like")
   })
 }
 
@@ -122,7 +123,7 @@ test "setting the machine's clock doesn't make a restart, or hide one" {
     send(status(6_000))
     wait(1m)
     send(status(100))
-    expect ask("history 10.0.0.7") == """
+    expect request("history 10.0.0.7") == """
       2027-03-01T09:00:00Z  restart 1: cold start
       2027-03-01T09:01:59Z  restart 2: its timestamp reset, and no announcement came
       end
@@ -140,7 +141,7 @@ test "history doesn't go back if the collector starts with an earlier date" {
     start([])
     wait(5m)
     send(cold_start(0))
-    expect ask("history 10.0.0.7") == """
+    expect request("history 10.0.0.7") == """
       2027-03-01T09:00:00Z  restart 1: cold start
       2027-03-01T09:05:00Z  restart 2: cold start
       end
@@ -158,7 +159,7 @@ test "a slow disk doesn't make a trap seem late" {
     send(status(120))
     set_disk_fault(:ok)
     wait(5m)
-    expect ask("inverters").contains("restarts 1  doubts 0  traps 2\n")
+    expect request("inverters").contains("restarts 1  doubts 0  traps 2\n")
   })
 }
 
@@ -169,7 +170,7 @@ test "a long history is whole" {
       wait(31s, jumps: 1)
     }
 
-    lines = ask("history 10.0.0.7").lines().map(line => copy line)
+    lines = request("history 10.0.0.7").lines().map(line => copy line)
     expect lines.size == 102
     for number in 1..=101 {
       expect lines[number - 1].ends_with("restart {number}: cold start")
@@ -183,7 +184,7 @@ test "a long list of traps is whole and in order, even after a crash" {
 
     kill()
     start([])
-    lines = ask("traps 10.0.0.7").lines().map(line => copy line)
+    lines = request("traps 10.0.0.7").lines().map(line => copy line)
     expect lines.size == 21
     for number in 0..20 { expect lines[number].contains("({number})") }
   })
@@ -195,21 +196,21 @@ test "bad datagrams are counted, and don't get in the way of a good one" {
     send([0x30])
     send(Packet { version: 1 }.bytes())
     send(Packet {}.bytes())
-    expect ask("discarded") == """
+    expect request("discarded") == """
       2  a value runs past the end of what contains it
       1  it isn't SNMP version 1
       end
 
       """
-    expect ask("inverters").contains("traps 1\n")
+    expect request("inverters").contains("traps 1\n")
   })
 }
 
 test "a bad request gets an error" {
   with_collector(() => {
-    expect ask("reboot") == "error: unknown request\n"
-    expect ask("traps 10.0.0.7") == "error: no trap has come from that address\n"
-    expect ask("traps roof") == "error: no trap has come from that address\n"
+    expect request("reboot") == "error: unknown request\n"
+    expect request("traps 10.0.0.7") == "error: no trap has come from that address\n"
+    expect request("traps roof") == "error: no trap has come from that address\n"
   })
 }
 
@@ -218,5 +219,20 @@ test "a shutdown is prompt" {
     since = checkpoint()
     send_sigterm()
     expect since.exit_codes() == [0] and checkpoint().at - since.at < 1000
+  })
+}
+
+test "the commands print what the collector says, and fail if it refuses or isn't there" {
+  with_collector(() => {
+    send(cold_start(0))
+    found = run_command("history 10.0.0.7 --port 8090")
+    expect found.exit_code == 0 and found.stdout == "2027-03-01T09:00:00Z  restart 1: cold start\n"
+
+    missing = run_command("traps 10.0.0.8 --port 8090")
+    expect missing.exit_code == 1 and missing.stderr.contains("no trap has come from that address")
+    expect run_command("history roof --port 8090").exit_code == 2
+
+    send_sigterm()
+    expect run_command("inverters --port 8090").exit_code == 1
   })
 }
