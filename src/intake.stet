@@ -94,16 +94,10 @@ table start_of(kind: trap.Kind) -> Start? {
   else        => none
 }
 
-// A batch that can't be saved is dropped, just as the network might have dropped it.
+// A batch that can't be saved is dropped, just as the network might have dropped it. The store
+// stops a task whose rows can't be read, so each batch is isolated.
 fn save_batch(arrivals: [Arrival]) {
-  refused = database.change(rules.no_caller(), (state, _) => {
-    var count = 0
-    for arrival in arrivals {
-      if not state.record(arrival) { count += 1 }
-    }
-
-    count
-  }) catch e {
+  refused = tasks.isolated(() => record_all(arrivals)) catch e {
     Log.line("{arrivals.size} traps may not have been saved: {e}")
     return Discards.add("saving it failed, as the log explains", arrivals.size)
   }
@@ -111,4 +105,16 @@ fn save_batch(arrivals: [Arrival]) {
   if refused > 0 {
     Discards.add("there's no room for another inverter", refused)
   }
+}
+
+// Returns how many were refused.
+fn record_all(arrivals: [Arrival]) -> Size {
+  database.change(rules.no_caller(), (state, _) => {
+    var refused = 0
+    for arrival in arrivals {
+      if not state.record(arrival) { refused += 1 }
+    }
+
+    refused
+  })
 }

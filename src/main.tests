@@ -1,6 +1,8 @@
 // These tests run the real main on a simulated network, disk and clock.
+import sim
+import tasks
 import server/scenarios {
-  checkpoint, close, kill, move_clock, run_command, send_sigterm, set_disk_fault, start,
+  checkpoint, close, kill, move_clock, power_loss, run_command, send_sigterm, set_disk_fault, start,
   udp_connect_to, wait, write_bytes,
 }
 import ./packets { Packet, binding, element }
@@ -234,5 +236,80 @@ test "the commands print what the collector says, and fail if it refuses or isn'
 
     send_sigterm()
     expect run_command("inverters --port 8090").exit_code == 1
+  })
+}
+
+test "traps that race each other count one restart, while a technician reads" {
+  with_collector(() => {
+    send(status(360_000))
+    wait(1m)
+    racers = [cold_start(10), cold_start(10), status(20), status(365_900)]
+    _ = simulate(
+      only: [],
+      () => tasks.all(
+        () => tasks.map_index(racers.size, i => send(racers[i], from: "route-{i}")),
+        () => { expect request("history 10.0.0.7").ends_with("end\n") },
+      ),
+    )
+    expect request("inverters").contains("restarts 1  doubts 0  traps 5\n")
+    expect request("history 10.0.0.7").ends_with("restart 1: cold start\nend\n")
+  })
+}
+
+test "whatever fails, what was shown stays, and a restart is counted once" {
+  // When the disk keeps failing a read, the store stops that batch's task, which a test takes for a
+  // panic. That can happen to each of the two traps below, and the collector has to carry on.
+  sim.allow_panics(2)
+  with_collector(() => {
+    send(cold_start(0))
+    shown = request("history 10.0.0.7").trim_suffix("end\n")
+    expect shown.contains("restart 1")
+    wait(5m)
+    restarted = checkpoint().at
+    simulate(() => {
+      send(cold_start(0))
+      send(cold_start(0))
+    })
+
+    // The announcement may have been lost in the failure, but this shows the restart too.
+    wait(1m)
+    send(status((checkpoint().at - restarted) / 10))
+    wait(1s)
+    power_loss()
+    start([])
+    history = request("history 10.0.0.7")
+    expect history.starts_with(shown)
+
+    // If the network holds up the copy, it can't be told from a quick restart, and leaves a doubt.
+    lines = history.lines().filter(line => not line.contains("either a trap was delayed"))
+    expect lines.size == 3 and lines[1].contains("restart 2")
+  })
+}
+
+test "a full disk loses traps but not the history, and collecting goes on afterward" {
+  with_collector(() => {
+    send(cold_start(0))
+    wait(5m)
+    set_disk_fault(:full)
+    send(cold_start(0))
+    expect request("discarded") == "1  saving it failed, as the log explains\nend\n"
+    expect request("inverters").contains("restarts 1")
+
+    set_disk_fault(:ok)
+    wait(1m)
+    send(status(6_000))
+    expect request("inverters").contains("restarts 2")
+  })
+}
+
+test "a shutdown saves the traps that are waiting" {
+  with_collector(() => {
+    set_disk_fault(:slow(500ms))
+    for ticks in [0, 10, 20] { send(status(ticks)) }
+
+    send_sigterm()
+    set_disk_fault(:ok)
+    start([])
+    expect request("inverters").contains("traps 3\n")
   })
 }
