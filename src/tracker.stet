@@ -68,7 +68,7 @@ fn run_of(trap: Sighting) -> Run {
 pub fn Tracker.judge(self, trap: Sighting) -> Verdict {
   if @run.is_reset_by(trap) or @run.is_ended_by_announcement(trap) { return :restart }
   if @is_previous_run_alive(trap) { return :withdraws_restart }
-  if @rival is some(rival) and rival.run.suits_better(trap, than: @run) { return rival.judge(trap) }
+  if @rival is some(rival) and rival.is_backed_by(trap, against: @run) { return rival.judge(trap) }
   if @run.counter.fits(trap, max_delay) { @run.judge_fitting(trap) } else { @judge_stray(trap) }
 }
 
@@ -108,6 +108,13 @@ fn Run.suits_better(self, trap: Sighting, than: Run) -> Bool {
     or (@counter.fits(trap, max_delay) and not than.counter.fits(trap, max_delay))
 }
 
+// A rival can add to the count, so a narrow win isn't enough. The trap has to miss the current run
+// by twice the usual margin, or by more than any delay.
+fn Rival.is_backed_by(self, trap: Sighting, against: Run) -> Bool {
+  margin = 2 * jitter + timing.drift(trap.arrived - against.counter.heard)
+  @run.suits_better(trap, than: against) and not against.counter.fits(trap, min(margin, max_delay))
+}
+
 // Traps that were held up together agree with each other too. So a rival has to keep running for
 // longer than a delay can last.
 fn Rival.judge(self, trap: Sighting) -> Verdict {
@@ -117,17 +124,19 @@ fn Rival.judge(self, trap: Sighting) -> Verdict {
 }
 
 fn Run.judge_fitting(self, trap: Sighting) -> Verdict {
-  is_newest = @counter.advance(trap) > 0s
   if trap.is_announcement() and @announcement is none { return :announcement }
 
-  // If an ordinary trap's timestamp went up, a lag alone is no reason to suspect a restart.
-  if @may_be_cut_short_by(trap) and (trap.start is not none or not is_newest) {
+  // A lag alone is no reason to suspect a restart. The trap also has to say so, or show a timestamp
+  // that fell back, or repeat an earlier trap as a second start would.
+  advance = @counter.advance(trap)
+  is_repeat = trap.is_copy and advance <= 0s
+  if @may_be_cut_short_by(trap) and (trap.start is not none or advance < 0s or is_repeat) {
     return :doubtful(:late_or_restart)
   }
 
-  if trap.is_copy and not is_newest { return :duplicate }
+  if is_repeat { return :duplicate }
   if trap.start is not none { return :doubtful(:start_without_reset) }
-  if @counter.advance(trap) < 0s { :late } else { :in_order }
+  if advance < 0s { :late } else { :in_order }
 }
 
 // Judges a trap that neither fits the run nor shows a restart.
@@ -217,7 +226,7 @@ fn Run.after(self, trap: Sighting) -> Run {
 }
 
 fn Tracker.suspect(edit self, trap: Sighting, doubt: Doubt) {
-  @rival = if @rival is some(rival) and rival.run.suits_better(trap, than: @run) {
+  @rival = if @rival is some(rival) and rival.is_backed_by(trap, against: @run) {
     Rival { ..rival, run: rival.run.after(trap) }
   } else {
     Rival { run: run_of(trap), doubt, since: trap.arrived, replaced: @rival?.entry() }

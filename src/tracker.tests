@@ -123,6 +123,9 @@ test "a trap that nothing explains is doubtful" {
 test "a steady delay isn't taken for a restart" {
   story = play([cold(0s, 0s), trap(1m + 5s, 1m), trap(2m + 5s, 2m)])
   expect story.verdicts == [:in_order, :in_order]
+
+  // Here the first trap to be delayed was sent in the same tick as the announcement.
+  expect play([cold(0s, 0s), trap(2103ms, 0s), trap(32_133ms, 30s)]).history.size == 1
 }
 
 test "a doubt is dropped when the old counter turns out to be running" {
@@ -142,6 +145,11 @@ test "a quick restart is counted once its counter has kept running" {
   doubtful: Verdict = :doubtful(:late_or_restart)
   expect story.verdicts == [doubtful, doubtful, :confirms_restart, :in_order]
   expect story.history == [entry(0s, :restart(:cold)), entry(10s, :restart(:cold))]
+}
+
+test "a trap that only just suits a quick restart better doesn't confirm it" {
+  story = play([trap(0s, 0s), again(trap(2103ms, 0s)), trap(1h + 5710ms, 1h)])
+  expect story.history[1..] == [entry(2103ms, :doubt(:late_or_restart))]
 }
 
 test "a reset is counted even if the trap before it was far too late" {
