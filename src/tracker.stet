@@ -27,8 +27,10 @@ pub data Rival {
   run: Run,
   doubt: Doubt,
   since: Moment,
-  replaced: Entry?,  // the first doubt, if other rivals came before this one and weren't settled
+  replaced: Unsettled?,  // the first doubt, if other rivals came before this one
 }
+
+pub data Unsettled { since: Moment, doubt: Doubt }
 
 pub type Tracker {
   pub readonly run: Run,
@@ -39,12 +41,14 @@ pub type Tracker {
 
 pub Tracker is store.Row
 
-fn Rival.entry(self) -> Entry { @replaced else Entry { at: @since, event: :doubt(@doubt) } }
+fn Rival.first_doubt(self) -> Unsettled {
+  @replaced else Unsettled { since: @since, doubt: @doubt }
+}
 
 // A doubt that later traps may yet settle. It's shown after the history.
 pub fn Tracker.open_doubt(self) -> Entry? {
-  entry = (try @rival).entry()
-  Entry { ..entry, at: max(@latest, entry.at) }
+  first = (try @rival).first_doubt()
+  Entry { at: max(@latest, first.since), event: :doubt(first.doubt) }
 }
 
 // What a trap does to the history. `revised` replaces the event that began the run, and keeps its
@@ -54,6 +58,8 @@ pub data Outcome { verdict: Verdict, revised: Event? = none, added: List<Entry> 
 // Begins with an inverter's first trap. There's no earlier timestamp to see a reset against, so its
 // start only counts as a restart if it's announced.
 pub fn begin(trap: Sighting) -> (Tracker, Outcome) {
+  claim result.1.added.size == 1 and result.1.added[0].at == result.0.latest
+
   event: Event = if trap.start is none { :already_running } else { :restart(trap.start) }
   tracker = Tracker { run: run_of(trap), latest: trap.zero() }
   (tracker, Outcome { verdict: :first, added: [Entry { at: trap.zero(), event }] })
@@ -157,6 +163,25 @@ fn Run.may_have_overtaken(self, trap: Sighting) -> Bool {
 // ## Acting on it
 
 pub fn Tracker.observe(edit self, trap: Sighting) -> Outcome {
+  claim result.verdict == (old self).judge(trap)
+
+  // A restart is added once, and nothing else adds one.
+  claim result.added.count(entry => entry.event is :restart(_))
+    == if result.verdict is :restart | :confirms_restart { 1 } else { 0 }
+  claim if result.revised is some(:restart(_)) {
+    trap.start is not none and old @run.announcement is none
+  }
+
+  // A doubtful trap always leaves a doubt for the technician to see.
+  claim if result.verdict is :doubtful(_) {
+    @open_doubt() is not none or result.added.any(entry => entry.event is :doubt(_))
+  }
+
+  // History never runs backward, for any timestamp and any arrival time.
+  claim old @latest <= @latest
+  claim every entry in result.added { old @latest <= entry.at <= @latest }
+  claim every i in 1..result.added.size { result.added[i - 1].at <= result.added[i].at }
+
   var outcome = Outcome { verdict: @judge(trap) }
   match outcome.verdict {
     :restart if not @rival_fits(trap) => @restart(run_of(trap), edit outcome)
@@ -229,7 +254,7 @@ fn Tracker.suspect(edit self, trap: Sighting, doubt: Doubt) {
   @rival = if @rival is some(rival) and rival.is_backed_by(trap, against: @run) {
     Rival { ..rival, run: rival.run.after(trap) }
   } else {
-    Rival { run: run_of(trap), doubt, since: trap.arrived, replaced: @rival?.entry() }
+    Rival { run: run_of(trap), doubt, since: trap.arrived, replaced: @rival?.first_doubt() }
   }
 }
 
@@ -242,8 +267,8 @@ fn Tracker.end_doubt(edit self, trap: Sighting, edit outcome: Outcome) -> Run {
   proved require @rival is not none
 
   rival = @rival.take() else panic("there is a rival")
-  if rival.replaced is some(entry) {
-    @add(min(entry.at, rival.run.started), entry.event, edit outcome)
+  if rival.replaced is some(first) {
+    @add(min(first.since, rival.run.started), :doubt(first.doubt), edit outcome)
   }
 
   rival.run.after(trap)
@@ -251,8 +276,8 @@ fn Tracker.end_doubt(edit self, trap: Sighting, edit outcome: Outcome) -> Run {
 
 // Gives up on an open doubt, which then stays in the history, no later than `before`.
 fn Tracker.leave_in_doubt(edit self, before: Moment, edit outcome: Outcome) {
-  entry = @rival.take()?.entry() else return
-  @add(min(entry.at, before), entry.event, edit outcome)
+  first = @rival.take()?.first_doubt() else return
+  @add(min(first.since, before), :doubt(first.doubt), edit outcome)
 }
 
 // A start's time is an estimate, so it can come out a little before the entry that it follows.

@@ -1,0 +1,103 @@
+// What the tracker's verdicts mean in the real world. These proofs describe an inverter and a
+// network from scratch, with their own numbers, and call nothing of the code's but `judge`. All
+// times are in microseconds.
+import ./timing { Sighting }
+import ./tracker { Tracker }
+
+const second = 1_000_000
+const tick = 10_000
+const turn = tick * (1 << 32)
+
+// What really happened to a trap: when it was sent, and the time that its counter had run up by
+// then, before rounding and rollover.
+pub spec data Truth { sent: Int, counted: Int }
+
+// The trap shows that count, and took no more than 30 s, some time between 1970 and 3000.
+spec fn was_delivered(truth: Truth, arrived: Moment, ticks: u32) -> Bool {
+  0 <= truth.sent <= 32_500_000_000 * second
+    and 0 <= arrived.micros() - truth.sent <= 30 * second
+    and truth.counted >= 0
+    and ticks == truth.counted / tick % (1 << 32)
+}
+
+// The inverter's clock is right to within 0.1%.
+spec fn keeps_time(elapsed: Int, counted: Int) -> Bool {
+  1_000 * (counted - elapsed).abs() <= elapsed.abs()
+}
+
+// A trap that's from the same run as the newest one isn't a restart, whether it was sent before or
+// after that one, is a copy of it, or follows any number of rollovers. A new start trap may be one.
+pub proof fn the_same_run_is_no_restart(
+  tracker: Tracker,
+  newest: Truth,
+  trap: Sighting,
+  truth: Truth,
+) {
+  require was_delivered(newest, tracker.run.counter.heard, tracker.run.counter.ticks)
+  require was_delivered(truth, trap.arrived, trap.ticks)
+  require keeps_time(truth.sent - newest.sent, truth.counted - newest.counted)
+  require trap.start is none or trap.is_copy
+
+  claim tracker.judge(trap) is not :restart
+  claim if tracker.rival is none { tracker.judge(trap) is not :confirms_restart }
+
+  spec counter = tracker.run.counter
+  spec silence = trap.arrived.micros() - counter.heard.micros()
+  spec true_lag = silence - tick * (truth.counted / tick - newest.counted / tick)
+  spec turns = truth.counted / turn - newest.counted / turn
+  prove tick * counter.ticks + silence - tick * trap.ticks == true_lag + turns * turn
+  prove true_lag.abs() <= 30 * second + silence.abs() / 999 + 100_000
+  prove counter.lag(trap).micros().abs() <= true_lag.abs()
+  prove counter.fits(trap, 30s)
+}
+
+// Nor is a trap from a run that began no later than the current one is thought to have. That
+// covers late traps from earlier runs, and the current run's own announcement.
+pub proof fn a_known_start_is_no_restart(
+  tracker: Tracker,
+  began: Int,
+  trap: Sighting,
+  truth: Truth,
+) {
+  require was_delivered(truth, trap.arrived, trap.ticks)
+  require 0 <= began <= truth.sent and began <= tracker.run.started.micros()
+  require keeps_time(truth.sent - began, truth.counted) and truth.counted < turn
+  require trap.start is none or trap.is_copy or tracker.run.announcement is none
+
+  claim tracker.judge(trap) is not :restart
+  claim if tracker.rival is none { tracker.judge(trap) is not :confirms_restart }
+}
+
+// Any trap from a new run is a restart, with or without an announcement. The restart only has to
+// be clear of the last start, and of the times when the old counter was or would be at zero. It
+// needs a minute for delays, and a little over 0.2% of the silence for drift.
+pub proof fn a_reset_is_a_restart(
+  tracker: Tracker,
+  newest: Truth,
+  began: Int,
+  trap: Sighting,
+  truth: Truth,
+) {
+  require was_delivered(newest, tracker.run.counter.heard, tracker.run.counter.ticks)
+  require was_delivered(truth, trap.arrived, trap.ticks)
+  require newest.sent <= began <= truth.sent
+  require keeps_time(truth.sent - began, truth.counted) and truth.counted < turn
+
+  spec margin = 61 * second + (truth.sent - newest.sent) / 490
+  spec old_reading = newest.counted % turn + (began - newest.sent)
+
+  require began - tracker.run.started.micros() >= margin
+  require margin <= old_reading % turn <= turn - margin
+
+  claim tracker.judge(trap) is :restart
+
+  spec counter = tracker.run.counter
+  spec silence = trap.arrived.micros() - counter.heard.micros()
+  spec behind = tick * counter.ticks + silence - tick * trap.ticks
+  spec tolerance = 30 * second + silence.abs() / 999 + 100_000
+  prove (behind - old_reading).abs() + tolerance < margin
+  prove counter.lag(trap).micros().abs() > tolerance
+  prove not counter.fits(trap, 30s)
+  prove trap.surely_began_after(tracker.run.started)
+  prove trap.may_have_begun_after(counter.heard, 30s)
+}
