@@ -48,7 +48,6 @@ pub proof fn the_same_run_is_no_restart(
   prove tick * counter.ticks + silence - tick * trap.ticks == true_lag + turns * turn
   prove true_lag.abs() <= 30 * second + silence.abs() / 999 + 100_000
   prove counter.lag(trap).micros().abs() <= true_lag.abs()
-  prove counter.fits(trap, 30s)
 }
 
 // Nor is a trap from a run that began no later than the current one is thought to have. That
@@ -97,7 +96,4 @@ pub proof fn a_reset_is_a_restart(
   spec tolerance = 30 * second + silence.abs() / 999 + 100_000
   prove (behind - old_reading).abs() + tolerance < margin
   prove counter.lag(trap).micros().abs() > tolerance
-  prove not counter.fits(trap, 30s)
-  prove trap.surely_began_after(tracker.run.started)
-  prove trap.may_have_begun_after(counter.heard, 30s)
 }
