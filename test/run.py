@@ -1,0 +1,138 @@
+#!/usr/bin/env python3
+"""Runs the built collector on real sockets: a full site, the largest traps, garbage and a crash.
+
+The test runner sets PROGRAM and PORT, and starts this in an empty folder.
+"""
+import os
+import random
+import socket
+import subprocess
+import time
+
+PROGRAM = os.environ["PROGRAM"]
+PORT = int(os.environ["PORT"])
+MAX_DATAGRAM = 65_507
+MAX_INVERTERS = 10_000
+
+udp = socket.socket(socket.AF_INET, socket.SOCK_DGRAM)
+
+
+def element(tag, content):
+    size = len(content)
+    length = bytes([size]) if size < 128 else b"\x82" + size.to_bytes(2, "big")
+    return bytes([tag]) + length + content
+
+
+def number(tag, value):
+    return element(tag, value.to_bytes(value.bit_length() // 8 + 1, "big"))
+
+
+def trap(agent, generic, ticks, bindings=b""):
+    fields = (element(6, b"\x2b\x06") + element(0x40, socket.inet_aton(agent)) + number(2, generic)
+              + number(2, 0) + number(0x43, ticks) + element(0x30, bindings))
+    return element(0x30, number(2, 0) + element(4, b"public") + element(0xA4, fields))
+
+
+def send(datagram):
+    udp.sendto(datagram, ("127.0.0.1", PORT))
+
+
+def start():
+    server = subprocess.Popen(
+        [PROGRAM, "serve", "--listen", f"127.0.0.1:{PORT}", "--data", "data", "--port", str(PORT)],
+        stdout=subprocess.PIPE)
+    assert server.stdout.readline().startswith(b"ready")
+    return server
+
+
+def ask(*words):
+    command = [PROGRAM, *words, "--port", str(PORT)]
+    return subprocess.run(command, check=True, stdout=subprocess.PIPE, text=True).stdout.splitlines()
+
+
+def total(word):
+    """Adds up one of the counts in the list of inverters."""
+    return sum(int(line.split(f"{word} ")[1].split()[0]) for line in ask("inverters"))
+
+
+def handled():
+    return total("traps") + sum(int(line.split()[0]) for line in ask("discarded"))
+
+
+def send_all(datagrams, at_once):
+    """Sends them in bursts that fit the socket's buffer, and waits for each to be dealt with."""
+    expected = handled()
+    for at in range(0, len(datagrams), at_once):
+        for datagram in datagrams[at:at + at_once]:
+            send(datagram)
+            expected += 1
+        deadline = time.monotonic() + 60
+        while handled() < expected:
+            assert time.monotonic() < deadline, "some datagrams were never dealt with"
+
+
+def check_restarts():
+    # These all arrive at once, so the announcement's copy can't seem late on a slow machine.
+    send_all([trap("10.0.0.1", 6, 360_000), trap("10.0.0.1", 0, 5), trap("10.0.0.1", 0, 5),
+              trap("10.0.0.1", 6, 359_900),
+              trap("10.0.0.2", 6, 360_000), trap("10.0.0.2", 6, 5),
+              trap("10.0.0.3", 6, 2**32 - 2), trap("10.0.0.3", 6, 1)], 8)
+    assert [line[22:] for line in ask("history", "10.0.0.1")[1:]] == ["restart 1: cold start"]
+    assert "restart 1: its timestamp reset" in ask("history", "10.0.0.2")[1]
+    assert "rolled over" in ask("history", "10.0.0.3")[1]
+    assert total("restarts") == 2
+
+
+def check_largest_traps():
+    # An identifier's one-byte arcs are what takes the most text to show.
+    def with_arcs(count):
+        return trap("10.0.0.4", 6, 0, element(0x30, element(6, b"\x7f" * count) + b"\x05\x00"))
+
+    count = MAX_DATAGRAM - (len(with_arcs(1000)) - 1000)
+    assert len(with_arcs(count)) == MAX_DATAGRAM
+    send_all([with_arcs(count)] * 40, 1)
+    lines = ask("traps", "10.0.0.4")
+    assert len(lines) == 40 and all(line.count(".127") == count - 1 for line in lines)
+
+
+def check_garbage():
+    rng = random.Random(1157)
+    sample = trap("10.0.0.5", 6, 77, element(0x30, element(6, b"\x2b\x01") + element(4, b"x" * 200)))
+    agent = sample.index(socket.inet_aton("10.0.0.5"))
+    datagrams = [b"", b"\x30\x80" * 30_000] + [sample[:size] for size in range(len(sample))]
+    for _ in range(3_000):
+        damaged = bytearray(sample)
+        for _ in range(rng.randint(1, 3)):
+            damaged[rng.randrange(70)] = rng.choice([0, 0x7F, 0x80, 0x84, 0xFF, rng.randrange(256)])
+        damaged[agent:agent + 4] = sample[agent:agent + 4]
+        datagrams.append(bytes(damaged))
+    send_all(datagrams, 100)
+    assert len(ask("inverters")) == 5
+
+
+def check_full_site():
+    before = total("restarts")
+    addresses = [f"10.1.{n // 250}.{n % 250}" for n in range(MAX_INVERTERS - 5 + 1)]
+    send_all([trap(address, 0, 0) for address in addresses], 200)
+    assert len(ask("inverters")) == MAX_INVERTERS
+    assert total("restarts") == before + MAX_INVERTERS - 5
+    assert "1  there's no room for another inverter" in ask("discarded")
+
+
+server = start()
+try:
+    check_restarts()
+    check_largest_traps()
+    check_garbage()
+    check_full_site()
+
+    shown = ask("inverters"), ask("history", "10.0.0.5"), ask("traps", "10.0.0.5")
+    server.kill()
+    server.wait()
+    server = start()
+    assert shown == (ask("inverters"), ask("history", "10.0.0.5"), ask("traps", "10.0.0.5"))
+
+    server.terminate()
+    assert server.wait(30) == 0
+finally:
+    server.kill()
