@@ -13,7 +13,8 @@ import ./trap
 
 const max_datagram_size = 65_535  // UDP can't carry more.
 const inbox_size = 4_096
-const batch_size = 128  // Even the largest traps then fit in one change to the store.
+const inbox_bytes = 2 << 20
+const batch_size = 128
 
 pub data Datagram { sender: addr.Addr, arrived: Moment, bytes: List<u8> }
 
@@ -24,6 +25,20 @@ pub fn new_inbox() -> queue.Queue<Datagram> { queue.Queue<Datagram>.new(inbox_si
 fn inbox(take request: queue.Request<Datagram>) -> queue.Response<Datagram> {
   Inbox.handle(request)
 }
+
+// The bytes that have been received and not yet saved. Without a limit on those, a flood of the
+// largest datagrams could use up a small machine's memory.
+pub shared port Backlog = Budget { reserve, release }
+
+pub data Budget { free: Int = inbox_bytes }
+
+fn Budget.reserve(edit self, bytes: Size) -> Bool {
+  if bytes > @free { return false }
+  @free -= bytes
+  true
+}
+
+fn Budget.release(edit self, bytes: Size) { @free += bytes }
 
 // Discarded datagrams are counted and not logged, since anyone can send a flood of them.
 pub shared port Discards = Tally { add, lines }
@@ -45,7 +60,7 @@ pub fn receive(socket: net.Socket) {
       :ok(_, peer) => {
         sender = (peer.endpoint() else panic("a UDP sender has an address")).address.unmapped()
         datagram = Datagram { sender, arrived: clock.now(), bytes: copy buffer[..] }
-        if not queue.try_put(inbox, datagram) { Discards.add("it came faster than we can save", 1) }
+        if not enqueue(datagram) { Discards.add("it came faster than we can save", 1) }
       }
       :refused | :timed_out | :canceled => {}
       :closed | :malformed => {
@@ -56,6 +71,14 @@ pub fn receive(socket: net.Socket) {
   }
 }
 
+fn enqueue(take datagram: Datagram) -> Bool {
+  size = datagram.bytes.size
+  if not Backlog.reserve(size) { return false }
+  is_queued = queue.try_put(inbox, datagram)
+  if not is_queued { Backlog.release(size) }
+  is_queued
+}
+
 // Makes `save` return, once it has saved what's in the inbox.
 pub fn finish() { queue.close(inbox) }
 
@@ -63,6 +86,7 @@ pub fn save() {
   while queue.pop_many(inbox, batch_size) is :ok(datagrams) {
     arrivals = datagrams.filter_map(datagram => decode(datagram))
     if not arrivals.is_empty() { save_batch(arrivals) }
+    Backlog.release(datagrams.sum(datagram => datagram.bytes.size))
   }
 }
 

@@ -8,7 +8,7 @@ import server/listener
 import server/saved_state
 import server/saved_state_disk
 import ./ask
-import ./intake { Discards, Inbox }
+import ./intake { Backlog, Discards, Inbox }
 import ./review
 import ./state { database }
 
@@ -36,7 +36,7 @@ fn serve(options: ServeOptions, review_port: net.Port) {
   system.private_file_modes()  // so that this machine's other users can't read what it saves
   with saved_state.Store = saved_state_disk.open_in(database, options.data.path()) {
     socket = net.listen_udp(options.listen.host, options.listen.port)
-    with Inbox = intake.new_inbox(), Discards = intake.Tally {} {
+    with Inbox = intake.new_inbox(), Backlog = intake.Budget {}, Discards = intake.Tally {} {
       database.upkeep().run(() => {
         _ = tasks.all(() => listen(socket, review_port), intake.save)
       })

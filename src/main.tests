@@ -313,3 +313,22 @@ test "a shutdown saves the traps that are waiting" {
     expect request("inverters").contains("traps 3\n")
   })
 }
+
+test "large datagrams can only take so much memory while they wait for the disk" {
+  with_collector(() => {
+    garbage = List.filled(60_000, u8(0))
+    set_disk_fault(:slow(10s))
+    send(cold_start(0))
+    for _ in 0..40 { send(garbage) }
+
+    set_disk_fault(:ok)
+    wait(1m)
+    send(garbage)  // There's room again.
+    expect request("discarded") == """
+      6  it came faster than we can save
+      35  a value has the wrong type
+      end
+
+      """
+  })
+}

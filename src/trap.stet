@@ -129,7 +129,15 @@ pub fn Trap.summary(self) -> Text {
   text
 }
 
-fn dotted(arcs: [u32]) -> Text { arcs.map(arc => "{arc}").join(".") }
+fn dotted(arcs: [u32]) -> Text {
+  var text = ""
+  for index, arc in arcs {
+    if index > 0 { text.push('.') }
+    text.add_int(arc)
+  }
+
+  text
+}
 
 fn describe(value: Value) -> Text {
   match value {
