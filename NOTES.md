@@ -2,6 +2,7 @@
 
 ## Open questions
 - **Does a warm start that leaves the timestamp running count as a restart?** The spec says that the timestamp counts from the last initialization, but some devices don't reset it on a warm start. For now it's shown as doubtful, and isn't counted.
+- **Should a second restart within 30 s be counted on timing alone?** A late trap followed by a steady delay looks just the same. For now it's counted once its counter has run for over 30 s, since that seems far likelier than such a delay.
 - **Should traps be checked against a community?** The spec doesn't name one, so every community is accepted.
 
 ## What must always hold
@@ -9,5 +10,17 @@
 2. When an inverter's timestamp resets, I see a restart, even if its announcement was lost.
 3. No restart is counted twice, and a duplicate, a late packet or a counter rollover isn't counted at all.
 4. An inverter's history never runs backward, whatever its timestamps or the collector's clock do.
-5. When the collector can't tell whether an inverter restarted, it says so.
+5. When a trap leaves it unclear whether an inverter restarted, the collector says so.
 6. What I've seen in the history is still there after the collector crashes or is restarted.
+
+## Other rules
+- An inverter is known by the agent address in its traps, or by the sender's address if that's 0.0.0.0. One that changes its address starts a new history.
+- The start before an inverter's first trap only counts as a restart if it's announced. Its time supposes that the counter hadn't yet rolled over.
+- Once a run is known, a start trap only announces it if its timestamp is 10 minutes or less.
+- A trap is a copy if one with the same timestamp and contents came from that inverter in the last hour.
+- A restart that would be dated before the previous entry in the history gets that entry's time.
+- The collector reads the machine's date when it starts, and keeps its own time from then on. It never starts earlier than the last saved trap, and logs it if the two clocks come to differ by over 30 s. So set the clock before starting it, and don't suspend the machine. If the date has been moved forward between two starts, an inverter that had been up for less than that difference seems to have restarted.
+- History is kept for good, for up to 10,000 inverters. After that, traps from new addresses are discarded. Each inverter's latest 1,000 traps are kept.
+- A trap is discarded if it can't be saved, or if 4,096 datagrams or 2 MiB are already waiting to be. The counts of discards start again with the collector.
+- The community is never saved or shown, and nothing is ever sent to an inverter.
+- A datagram with an indefinite length, a constructed value or bytes after its end is discarded. A value of an unknown type is kept in hex, and an unsigned number may lack its leading zero byte.
