@@ -2,7 +2,7 @@
 
 ## Open questions
 - **Does a warm start that leaves the timestamp running count as a restart?** The spec says that the timestamp counts from the last initialization, but some devices don't reset it on a warm start. For now it's shown as doubtful, and isn't counted.
-- **Should a second restart within 30 s be counted on timing alone?** A late trap followed by a steady delay looks just the same. For now it's counted once its counter has run for over 30 s, since that seems far likelier than such a delay.
+- **Should a second restart within 30 s be counted on timing alone?** A late trap followed by a steady delay looks just the same. So rules 2 and 3 can't both be met there, and rule 5 decides: it's shown as doubtful, and isn't counted, unless it sends a start trap that isn't a copy and whose timestamp hasn't gone up.
 - **Should traps be checked against a community?** The spec doesn't name one, so every community is accepted.
 
 ## What must always hold

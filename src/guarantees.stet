@@ -38,8 +38,7 @@ pub proof fn the_same_run_is_no_restart(
   require keeps_time(truth.sent - newest.sent, truth.counted - newest.counted)
   require trap.start is none or trap.is_copy
 
-  claim tracker.judge(trap) is not :restart
-  claim if tracker.rival is none { tracker.judge(trap) is not :confirms_restart }
+  claim tracker.judge(trap) is not :restart | :confirms_restart
 
   spec counter = tracker.run.counter
   spec silence = trap.arrived.micros() - counter.heard.micros()
@@ -63,8 +62,7 @@ pub proof fn a_known_start_is_no_restart(
   require keeps_time(truth.sent - began, truth.counted) and truth.counted < turn
   require trap.start is none or trap.is_copy or tracker.run.announcement is none
 
-  claim tracker.judge(trap) is not :restart
-  claim if tracker.rival is none { tracker.judge(trap) is not :confirms_restart }
+  claim tracker.judge(trap) is not :restart | :confirms_restart
 }
 
 // Any trap from a new run is a restart, with or without an announcement. The restart only has to

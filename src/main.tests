@@ -93,11 +93,33 @@ test "a doubt is shown until a later trap settles it" {
 
       """
 
-    wait(1m)
+    wait(50s)
     send(status(6_000))
-    expect request("inverters").contains("restarts 2  doubts 0")
-    expect request("history 10.0.0.7")
-      .ends_with("2027-03-01T09:00:10Z  restart 2: cold start\nend\n")
+    expect request("inverters").contains("restarts 1  doubts 0")
+    expect request("history 10.0.0.7") == "2027-03-01T09:00:00Z  restart 1: cold start\nend\n"
+  })
+}
+
+test "a doubt becomes a restart if no delay explains it, and otherwise stays" {
+  with_collector(() => {
+    send(cold_start(0))
+    wait(10s)
+    send(cold_start(0))
+    wait(10m)
+    send(status(60_000))
+    send(status(30_000))
+    expect request("inverters").contains("restarts 1  doubts 2")
+
+    wait(1m)
+    send(status(36_000))
+    expect request("inverters").contains("restarts 2  doubts 1")
+    expect request("history 10.0.0.7") == """
+      2027-03-01T09:00:00Z  restart 1: cold start
+      2027-03-01T09:00:10Z  doubtful: either a trap was delayed, or it restarted again within seconds (not counted)
+      2027-03-01T09:05:10Z  restart 2: its timestamp reset, and no announcement came
+      end
+
+      """
   })
 }
 

@@ -45,6 +45,8 @@ fn Rival.first_doubt(self) -> Unsettled {
   @replaced else Unsettled { since: @since, doubt: @doubt }
 }
 
+fn Rival.may_be_a_delay(self) -> Bool { @doubt is :late_or_restart }
+
 // A doubt that later traps may yet settle. It's shown after the history.
 pub fn Tracker.open_doubt(self) -> Entry? {
   first = (try @rival).first_doubt()
@@ -74,15 +76,18 @@ fn run_of(trap: Sighting) -> Run {
 pub fn Tracker.judge(self, trap: Sighting) -> Verdict {
   if @run.is_reset_by(trap) or @run.is_ended_by_announcement(trap) { return :restart }
   if @is_previous_run_alive(trap) { return :withdraws_restart }
-  if @rival is some(rival) and rival.is_backed_by(trap, against: @run) { return rival.judge(trap) }
+  if @judge_by_rival(trap) is some(verdict) { return verdict }
   if @run.counter.fits(trap, max_delay) { @run.judge_fitting(trap) } else { @judge_stray(trap) }
 }
 
 // Neither a delay nor a rollover explains the timestamp, and there was time for a restart.
 fn Run.is_reset_by(self, trap: Sighting) -> Bool {
-  trap.surely_began_after(@started)
-    and not @counter.fits(trap, max_delay)
-    and trap.may_have_begun_after(@counter.heard, max_delay)
+  @is_older_than(trap) and trap.may_have_begun_after(@counter.heard, max_delay)
+}
+
+// Whether the trap's own run began after this one, whatever the delays were.
+fn Run.is_older_than(self, trap: Sighting) -> Bool {
+  trap.surely_began_after(@started) and not @counter.fits(trap, max_delay)
 }
 
 // An announcement settles two cases that timing can't: a restart just as the counter was due to
@@ -114,19 +119,27 @@ fn Run.suits_better(self, trap: Sighting, than: Run) -> Bool {
     or (@counter.fits(trap, max_delay) and not than.counter.fits(trap, max_delay))
 }
 
-// A rival can add to the count, so a narrow win isn't enough. The trap has to miss the current run
-// by twice the usual margin, or by more than any delay.
+// A narrow win isn't enough. The trap has to miss the current run by twice the usual margin, or by
+// more than any delay. A doubt about a delay only concerns traps that a delay could explain.
 fn Rival.is_backed_by(self, trap: Sighting, against: Run) -> Bool {
+  if @may_be_a_delay() and not against.counter.fits(trap, max_delay) { return false }
   margin = 2 * jitter + timing.drift(trap.arrived - against.counter.heard)
   @run.suits_better(trap, than: against) and not against.counter.fits(trap, min(margin, max_delay))
 }
 
-// Traps that were held up together agree with each other too. So a rival has to keep running for
-// longer than a delay can last.
-fn Rival.judge(self, trap: Sighting) -> Verdict {
-  has_lasted = trap.arrived - @since > max_delay and @run.counter.advance(trap) > 0s
-  if not has_lasted { return :doubtful(@doubt) }
-  if @doubt is :off_pace { :confirms_jump } else { :confirms_restart }
+// Returns none if there's no rival, or the trap does nothing for it.
+fn Tracker.judge_by_rival(self, trap: Sighting) -> Verdict? {
+  rival = try @rival
+  if not rival.is_backed_by(trap, against: @run) { return none }
+
+  // Traps that were held up together agree with each other too. So a rival has to keep running for
+  // longer than a delay can last.
+  has_lasted = trap.arrived - rival.since > max_delay and rival.run.counter.advance(trap) > 0s
+  if not has_lasted { return :doubtful(rival.doubt) }
+  if rival.doubt is :off_pace { return :confirms_jump }
+
+  // However long it lasts, a lag that the network could have caused doesn't show a restart.
+  if @run.is_older_than(trap) { :confirms_restart } else { none }
 }
 
 fn Run.judge_fitting(self, trap: Sighting) -> Verdict {
@@ -258,8 +271,10 @@ fn Tracker.suspect(edit self, trap: Sighting, doubt: Doubt) {
   }
 }
 
+// Whether a restart is the one that's in doubt. A trap that may only have been delayed mustn't lend
+// its time or its announcement to a real restart that comes just after it.
 fn Tracker.rival_fits(self, trap: Sighting) -> Bool {
-  @rival is some(rival) and rival.run.counter.fits(trap, jitter)
+  @rival is some(rival) and not rival.may_be_a_delay() and rival.run.counter.fits(trap, jitter)
 }
 
 // Ends the doubt about the rival's run, which this trap has shown to be real, and returns that run.

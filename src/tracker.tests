@@ -140,11 +140,22 @@ test "a backlog of very late traps leaves one doubt, and then none" {
   expect play(backlog[..] + [trap(1m, 5h + 1m)]).history.size == 1
 }
 
-test "a quick restart is counted once its counter has kept running" {
+test "a quick restart stays in doubt, since a steady delay looks the same" {
   story = play([cold(0s, 0s), again(cold(10s, 0s)), trap(15s, 5s), trap(70s, 1m), trap(130s, 2m)])
   doubtful: Verdict = :doubtful(:late_or_restart)
-  expect story.verdicts == [doubtful, doubtful, :confirms_restart, :in_order]
-  expect story.history == [entry(0s, :restart(:cold)), entry(10s, :restart(:cold))]
+  expect story.verdicts == [doubtful, doubtful, :in_order, :in_order]
+  expect story.history == [entry(0s, :restart(:cold)), entry(10s, :doubt(:late_or_restart))]
+}
+
+test "a duplicate isn't counted when a later trap has the same delay" {
+  traps = [cold(0s, 0s), again(cold(8s, 0s)), trap(908s, 900s), trap(30m, 30m), trap(45m, 45m)]
+  story = play(traps[..each(2..=5)])
+  expect story.history == [entry(0s, :restart(:cold)), entry(8s, :doubt(:late_or_restart))]
+}
+
+test "a duplicate isn't taken for the announcement of a restart that comes just after it" {
+  story = play([cold(0s, 0s), again(cold(30s, 0s)), trap(32s, 1s), warm(41s, 0s)])
+  expect story.history[1..] == [entry(30s, :doubt(:late_or_restart)), entry(31s, :restart(:warm))]
 }
 
 test "a trap that only just suits a quick restart better doesn't confirm it" {
@@ -178,9 +189,14 @@ test "a doubt that can't be settled stays in the history" {
   expect play(opening[..] + [trap(24h, 24h), trap(25h, 25h)]).history[1..] == [doubt]
   expect play(opening[..] + [cold(24h, 0s)]).history[1..] == [doubt, entry(24h, :restart(:cold))]
 
-  // Only the second of these two quick restarts is confirmed.
+  // Neither of these two quick restarts can be confirmed.
   story = play(opening[..] + [again(cold(20s, 0s)), trap(80s, 1m)])
-  expect story.history[1..] == [doubt, entry(20s, :restart(:cold))]
+  expect story.history[1..] == [doubt]
+}
+
+test "a doubt that another took the place of stays when that one is confirmed" {
+  story = play([trap(0s, 5h), trap(1s, 1h), trap(2s, 5m), trap(62s, 6m)])
+  expect story.history[1..] == [entry(2s - 5m, :doubt(:fell_back)), entry(2s - 5m, :restart(none))]
 }
 
 test "each start of a fast boot loop is counted or doubted" {

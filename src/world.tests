@@ -17,9 +17,7 @@ type Step =
   | restart(start: Start, seconds_to_boot: Count, fate: Fate)
 
 // Which traps the network holds for more than 2 s: those with a timestamp of up to 25 s, those with
-// one over a minute, or any. An early trap that's overtaken, and another that's sent 30 s later
-// with the same delay, are exactly what a quick second restart sends. So only `any_trap` can
-// miscount.
+// one over a minute, or any.
 type Trouble = early | later | any_trap
 
 data Delivery { arrival: Arrival, run: Int }
@@ -104,12 +102,6 @@ test "each restart that's heard from is counted once, at the right time" (
 
   restarts = entries.filter(it => it.event is :restart(_))
   expect state.inverters.get("a")?.restarts == restarts.size
-  if trouble is :any_trap {
-    confirmed = state.traps.all().values().count(it => it.verdict is :confirms_restart)
-    expect restarts.size - confirmed <= heard_runs.size - 1 <= restarts.size
-    return
-  }
-
   expect restarts.size == heard_runs.size - 1
   for index, restart in restarts {
     run = heard_runs[index + 1]
