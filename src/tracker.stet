@@ -223,7 +223,7 @@ pub fn Tracker.observe(edit self, trap: Sighting) -> Outcome {
       @leave_in_doubt(trap.arrived, edit outcome)
       @add(trap.arrived, :doubt(:start_without_reset), edit outcome)
     }
-    :doubtful(doubt) => @suspect(trap, doubt)
+    :doubtful(doubt) => @suspect(trap, doubt, edit outcome)
     :first | :duplicate | :late => {}
   }
 
@@ -263,12 +263,20 @@ fn Run.after(self, trap: Sighting) -> Run {
   }
 }
 
-fn Tracker.suspect(edit self, trap: Sighting, doubt: Doubt) {
-  @rival = if @rival is some(rival) and rival.is_backed_by(trap, against: @run) {
-    Rival { ..rival, run: rival.run.after(trap) }
-  } else {
-    Rival { run: run_of(trap), doubt, since: trap.arrived, replaced: @rival?.first_doubt() }
+fn Tracker.suspect(edit self, trap: Sighting, doubt: Doubt, edit outcome: Outcome) {
+  if @rival is some(rival) {
+    if rival.is_backed_by(trap, against: @run) {
+      @rival = Rival { ..rival, run: rival.run.after(trap) }
+      return
+    }
+
+    // Each start of a boot loop gets a doubt of its own. A backlog of stray traps shares one.
+    if rival.may_be_a_delay() or doubt is :late_or_restart {
+      @leave_in_doubt(trap.arrived, edit outcome)
+    }
   }
+
+  @rival = Rival { run: run_of(trap), doubt, since: trap.arrived, replaced: @rival?.first_doubt() }
 }
 
 // Whether a restart is the one that's in doubt. A trap that may only have been delayed mustn't lend

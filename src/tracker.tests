@@ -191,7 +191,7 @@ test "a doubt that can't be settled stays in the history" {
 
   // Neither of these two quick restarts can be confirmed.
   story = play(opening[..] + [again(cold(20s, 0s)), trap(80s, 1m)])
-  expect story.history[1..] == [doubt]
+  expect story.history[1..] == [doubt, entry(20s, :doubt(:late_or_restart))]
 }
 
 test "a doubt that another took the place of stays when that one is confirmed" {
@@ -202,6 +202,20 @@ test "a doubt that another took the place of stays when that one is confirmed" {
 test "each start of a fast boot loop is counted or doubted" {
   story = play([cold(0s, 0s), again(cold(20s, 0s)), again(cold(40s, 0s))])
   expect story.history[1..] == [entry(20s, :doubt(:late_or_restart)), entry(40s, :restart(:cold))]
+
+  gap = 1s * each(3..=40)
+  starts = List.filled_by(30, i => Sighting { ..cold(gap * i, 0s), is_copy: i > 0 })
+  history = play(starts).history
+  expect history.map(it => it.at) == starts.map(it => it.arrived)
+  expect history.all(it => it.event is :restart(some(:cold)) | :doubt(:late_or_restart))
+}
+
+test "a stray trap and a possible quick restart don't share a doubt" {
+  quick = entry(10s, :doubt(:late_or_restart))
+  expect play([cold(0s, 0s), again(cold(10s, 0s)), trap(40s, 6h)]).history[1..]
+    == [quick, entry(40s, :doubt(:off_pace))]
+  expect play([cold(0s, 0s), trap(31s, 6h), cold(32s, 22s)]).history[1..]
+    == [entry(31s, :doubt(:off_pace)), entry(32s, :doubt(:late_or_restart))]
 }
 
 test "a restart is withdrawn if the counter from before it keeps running" {
