@@ -12,12 +12,16 @@ const turn = tick * (1 << 32)
 // then, before rounding and rollover.
 pub spec data Truth { sent: Int, counted: Int }
 
-// The trap shows that count, and took no more than 30 s, some time between 1970 and 3000.
-spec fn was_delivered(truth: Truth, arrived: Moment, ticks: u32) -> Bool {
-  0 <= truth.sent <= 32_500_000_000 * second
-    and 0 <= arrived.micros() - truth.sent <= 30 * second
+// The trap shows that count, and was sent and arrived some time between 1970 and 3000.
+spec fn came_at_last(truth: Truth, arrived: Moment, ticks: u32) -> Bool {
+  0 <= truth.sent <= arrived.micros() <= 32_500_000_030 * second
     and truth.counted >= 0
     and ticks == truth.counted / tick % (1 << 32)
+}
+
+// It also took no more than 30 s.
+spec fn was_delivered(truth: Truth, arrived: Moment, ticks: u32) -> Bool {
+  came_at_last(truth, arrived, ticks) and arrived.micros() - truth.sent <= 30 * second
 }
 
 // The inverter's clock is right to within 0.1%.
@@ -94,4 +98,28 @@ pub proof fn a_reset_is_a_restart(
   spec tolerance = 30 * second + silence.abs() / 999 + 100_000
   prove (behind - old_reading).abs() + tolerance < margin
   prove counter.lag(trap).micros().abs() > tolerance
+}
+
+// A real restart is never withdrawn. Its run really began at `began`, and the collector dated it by
+// the trap `opening`. Any trap may follow that one: an earlier run's, if it takes no more than 30
+// s, or this run's or a later one's, however long it takes.
+pub proof fn a_real_restart_is_never_withdrawn(
+  tracker: Tracker,
+  began: Int,
+  opening: Sighting,
+  first: Truth,
+  trap: Sighting,
+  truth: Truth,
+) {
+  require was_delivered(first, opening.arrived, opening.ticks)
+  require 0 <= began <= first.sent
+  require keeps_time(first.sent - began, first.counted) and first.counted < turn
+  require tracker.run.started.micros() == opening.arrived.micros() - tick * opening.ticks
+  require came_at_last(truth, trap.arrived, trap.ticks) and opening.arrived <= trap.arrived
+
+  // This run's counter is at most 0.1% fast, and a later run's has counted even less.
+  require (truth.sent <= began and was_delivered(truth, trap.arrived, trap.ticks))
+    or 1_000 * (truth.counted - first.counted) <= 1_001 * max(truth.sent - first.sent, 0)
+
+  claim tracker.judge(trap) is not :withdraws_restart
 }

@@ -41,6 +41,11 @@ pub fn Sighting.surely_began_after(self, moment: Moment) -> Bool {
   @zero() - moment > max_delay + drift(@uptime())
 }
 
+// Whether it was at zero before this moment, even if that was worked out from a delayed trap.
+pub fn Sighting.surely_began_before(self, moment: Moment) -> Bool {
+  moment - @zero() > max_delay + drift(@uptime())
+}
+
 // Whether the counter could have been at zero after a trap was sent, given when that one arrived.
 pub fn Sighting.may_have_begun_after(self, heard: Moment, tolerance: Duration) -> Bool {
   heard - @zero() <= tolerance + drift(@uptime())

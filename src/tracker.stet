@@ -107,9 +107,11 @@ fn Run.may_be_cut_short_by(self, trap: Sighting) -> Bool {
 
 // A trap that's held up for longer than max_delay can pass for a restart. It's found out when a
 // trap from the earlier counter arrives on time, well after that counter should have stopped.
+// Fitting that counter isn't enough, since days of drift let it fit a late trap of this run's too.
 fn Tracker.is_previous_run_alive(self, trap: Sighting) -> Bool {
   @previous is some(previous)
     and previous.counter.fits(trap, jitter)
+    and trap.surely_began_before(@run.started)
     and not @run.counter.fits(trap, max_delay)
     and not @run.may_have_overtaken(trap)
 }
@@ -183,6 +185,15 @@ pub fn Tracker.observe(edit self, trap: Sighting) -> Outcome {
     == if result.verdict is :restart | :confirms_restart { 1 } else { 0 }
   claim if result.revised is some(:restart(_)) {
     trap.start is not none and old @run.announcement is none
+  }
+
+  // Only one verdict withdraws a restart, and the restart before that one is then there for good.
+  claim (result.revised is some(:withdrawn)) == (result.verdict is :withdraws_restart)
+  claim if result.verdict is :withdraws_restart { old @previous is not none and @previous is none }
+
+  // A run keeps its start until it's ended or withdrawn.
+  claim if result.verdict is not :restart | :confirms_restart | :withdraws_restart {
+    @run.started == old @run.started and @previous == old @previous
   }
 
   // A doubtful trap always leaves a doubt for the technician to see.

@@ -228,3 +228,16 @@ test "a late trap from before a real restart doesn't withdraw it" {
   story = play([trap(0s, 5h), cold(10s, 0s), trap(each(10s, 39s, 5m), 5h + 9s), trap(610s, 10m)])
   expect story.history[1..] == [entry(10s, :restart(:cold))]
 }
+
+test "a very late trap doesn't withdraw a restart, though drift has blurred the run before it" {
+  opening = [cold(0s, 0s), again(cold(90s, 0s)), trap(48h + 90s, 48h)]
+  story = play(opening[..] + [again(trap(48h + 90s + 40s, 48h))])
+  expect story.verdicts == [:restart, :in_order, :duplicate]
+  expect story.history == [entry(0s, :restart(:cold)), entry(90s, :restart(:cold))]
+}
+
+test "only the latest restart can be withdrawn" {
+  opening = [trap(0s, 5h), cold(1h, 0s), again(cold(1h + 5m, 0s)), trap(1h + 10m, 10m)]
+  story = play(opening[..] + [trap(1h + 11m, 6h + 11m)])
+  expect story.verdicts == [:restart, :restart, :withdraws_restart, :doubtful(:off_pace)]
+}
