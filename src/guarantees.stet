@@ -1,8 +1,8 @@
 // What the tracker's verdicts mean in the real world. These proofs describe an inverter and a
-// network from scratch, with their own numbers, and call nothing of the code's but `judge`. All
-// times are in microseconds.
+// network from scratch, with their own numbers, and call nothing of the code's but `judge`, `begin`
+// and `observe`. All times are in microseconds.
 import ./timing { Sighting }
-import ./tracker { Tracker }
+import ./tracker { Outcome, Run, Tracker }
 
 const second = 1_000_000
 const tick = 10_000
@@ -122,4 +122,82 @@ pub proof fn a_real_restart_is_never_withdrawn(
     or 1_000 * (truth.counted - first.counted) <= 1_001 * max(truth.sent - first.sent, 0)
 
   claim tracker.judge(trap) is not :withdraws_restart
+}
+
+// ## A boot loop
+
+// One start of a boot loop, and what happened to its start trap.
+pub spec data Boot { began: Int, truth: Truth }
+
+// The start trap was sent within 10 minutes, and took no more than 2 s. It may be a copy.
+spec fn announces(trap: Sighting, boot: Boot) -> Bool {
+  trap.start is not none
+    and was_delivered(boot.truth, trap.arrived, trap.ticks)
+    and trap.arrived.micros() - boot.truth.sent <= 2 * second
+    and 0 <= boot.truth.sent - boot.began <= 600 * second
+    and keeps_time(boot.truth.sent - boot.began, boot.truth.counted)
+}
+
+// An inverter sends nothing but start traps, for up to a year, and starts again at least 6 s after
+// each. Then its history has exactly one restart or doubt for each start.
+pub fn every_start_of_a_boot_loop_is_shown(traps: [Sighting], boots: ProofOnly<List<Boot>>) -> Int {
+  proved require 0 < traps.size == boots.size
+  proved require every i in 0..traps.size {
+    announces(traps[i], boots[i]) and traps[i].arrived - traps[0].arrived <= 365 * 24h
+  }
+
+  proved require every i in 1..traps.size { boots[i].began - boots[i - 1].truth.sent >= 6 * second }
+
+  claim result == traps.size
+
+  (first, opening) = tracker.begin(traps[0])
+  var follower = copy first, shown = restarts_and_doubts(opening)
+  for i in 1..traps.size {
+    invariant is_looping(follower, traps[0].arrived, traps[i - 1].arrived)
+    invariant shown + open_doubts(follower) == i
+
+    prove announces(traps[i - 1], boots[i - 1]) and announces(traps[i], boots[i])
+    outcome = boot_again(edit follower, traps[i], traps[0].arrived, traps[i - 1].arrived)
+    shown += restarts_and_doubts(outcome)
+  }
+
+  shown + open_doubts(follower)
+}
+
+fn restarts_and_doubts(outcome: Outcome) -> Size {
+  outcome.added.count(entry => entry.event is :restart(_) | :doubt(_))
+}
+
+fn open_doubts(follower: Tracker) -> Size {
+  if follower.open_doubt() is none { 0 } else { 1 }
+}
+
+// The run is known from its start trap alone, which arrived between these two times.
+spec fn is_only_announced(run: Run, from: Moment, to: Moment) -> Bool {
+  run.announcement is not none
+    and from <= run.counter.heard <= to
+    and tick * run.counter.ticks <= 601 * second
+    and run.started.micros() == run.counter.heard.micros() - tick * run.counter.ticks
+}
+
+spec fn is_looping(follower: Tracker, from: Moment, to: Moment) -> Bool {
+  is_only_announced(follower.run, from, to)
+    and if follower.rival is some(rival) {
+      rival.doubt is :late_or_restart and is_only_announced(rival.run, from, to)
+    }
+}
+
+// The loop began at `from`, and its last trap arrived at `last`.
+fn boot_again(edit follower: Tracker, trap: Sighting, from: Moment, last: Moment) -> Outcome {
+  proved require is_looping(follower, from, last)
+  proved require trap.start is not none and tick * trap.ticks <= 601 * second
+  proved require 0 <= from.micros()
+    and trap.arrived.micros() - from.micros() <= 365 * 86_400 * second
+  proved require trap.arrived.micros() - tick * trap.ticks - last.micros() >= 3 * second
+
+  claim is_looping(follower, from, trap.arrived)
+  claim restarts_and_doubts(result) + open_doubts(follower) == open_doubts(old follower) + 1
+
+  prove follower.judge(trap) is :restart | :doubtful(:late_or_restart)
+  follower.observe(trap)
 }
