@@ -76,6 +76,7 @@ fn run_of(trap: Sighting) -> Run {
 pub fn Tracker.judge(self, trap: Sighting) -> Verdict {
   if @run.is_reset_by(trap) or @run.is_ended_by_announcement(trap) { return :restart }
   if @is_previous_run_alive(trap) { return :withdraws_restart }
+  if @run.is_announced_by(trap) { return :announcement }
   if @judge_by_rival(trap) is some(verdict) { return verdict }
   if @run.counter.fits(trap, max_delay) { @run.judge_fitting(trap) } else { @judge_stray(trap) }
 }
@@ -116,6 +117,10 @@ fn Tracker.is_previous_run_alive(self, trap: Sighting) -> Bool {
     and not @run.may_have_overtaken(trap)
 }
 
+fn Run.is_announced_by(self, trap: Sighting) -> Bool {
+  trap.is_announcement() and @announcement is none and @counter.fits(trap, max_delay)
+}
+
 fn Run.suits_better(self, trap: Sighting, than: Run) -> Bool {
   (@counter.fits(trap, jitter) and not than.counter.fits(trap, jitter))
     or (@counter.fits(trap, max_delay) and not than.counter.fits(trap, max_delay))
@@ -145,8 +150,6 @@ fn Tracker.judge_by_rival(self, trap: Sighting) -> Verdict? {
 }
 
 fn Run.judge_fitting(self, trap: Sighting) -> Verdict {
-  if trap.is_announcement() and @announcement is none { return :announcement }
-
   // A lag alone is no reason to suspect a restart. The trap also has to say so, or show a timestamp
   // that fell back, or repeat an earlier trap as a second start would.
   advance = @counter.advance(trap)

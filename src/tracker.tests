@@ -60,6 +60,12 @@ test "an announcement that's overtaken doesn't count again" {
   expect story.history[1..] == [entry(1h, :restart(:cold))]
 }
 
+test "an announcement counts though it has the same delay as a doubtful trap" {
+  story = play([trap(0s, 5h), trap(1h, 0s), again(trap(1h + 5s, 0s)), cold(1h + 6s, 0s)])
+  expect story.history[1..]
+    == [entry(1h, :restart(:cold)), entry(1h + 5s, :doubt(:late_or_restart))]
+}
+
 test "an inverter's first start counts once it's announced" {
   expect play([trap(3s, 3s), cold(5s, 1s)]).history == [entry(0s, :restart(:cold))]
 }

@@ -1,5 +1,6 @@
 // Plays out an inverter's life, with a drifting clock and a bad network, and compares the saved
 // history with what really happened. The world here uses none of the collector's timing code.
+import ./history { Entry }
 import ./state { Arrival, State }
 import ./timing { Start }
 
@@ -16,22 +17,46 @@ type Step =
   | report(Fate)
   | restart(start: Start, seconds_to_boot: Count, fate: Fate)
 
-// Which traps the network holds for more than 2 s: those with a timestamp of up to 25 s, those with
-// one over a minute, or any.
-type Trouble = early | later | any_trap
+type Steps = List<Step> where it.size <= 60
 
-data Delivery { arrival: Arrival, run: Int }
+// Which traps the network holds for more than 2 s: none, those with a timestamp of up to 25 s,
+// those with one over a minute, or any.
+type Trouble = calm | early | later | any_trap
+
+data Delivery { arrival: Arrival, run: Int, delay: Duration }
+
+// `announcement` is none if it was lost.
+data Run { began: Moment, announcement: Start? }
 
 type World {
   drift: Drift,
   trouble: Trouble,
+  shortest_run: Duration,
   now: Moment,
-  starts: List<Moment>,
+  runs: List<Run>,
   deliveries: List<Delivery> = [],
 }
 
-fn World.uptime(self) -> Duration {
-  elapsed = @now - @starts[@starts.size - 1]
+fn live(
+  steps: Steps,
+  drift: Drift,
+  trouble: Trouble,
+  hours_to_rollover: Count,
+  shortest_run: Duration,
+) -> World {
+  now = Moment.from_seconds(1_800_000_000)
+  first = Run { began: now - turn + 1h * hours_to_rollover, announcement: none }
+  var world = World { drift, trouble, shortest_run, now, runs: [first] }
+  world.send(none, :delivered(0))
+  for step in steps { world.take_step(step) }
+
+  world
+}
+
+fn World.began(self) -> Moment { @runs[@runs.size - 1].began }
+
+fn World.uptime(self, run: Int, at: Moment) -> Duration {
+  elapsed = at - @runs[run].began
   elapsed + elapsed / 1_000_000 * @drift
 }
 
@@ -42,71 +67,107 @@ fn World.send(edit self, start: Start?, fate: Fate) {
     :duplicated(first, second) => [first, second]
   }
 
-  ticks = u32.wrap(@uptime() / 10ms)
+  run = @runs.size - 1
+  ticks = u32.wrap(@uptime(run, @now) / 10ms)
   is_troubled = match @trouble {
+    :calm => false
     :early => 10ms * ticks <= 25s
     :later => 10ms * ticks > 1m
     :any_trap => true
   }
 
-  for delay in delays {
-    at = @now + 1ms * (if is_troubled { delay } else { delay % 2_000 })
-    arrival = Arrival { inverter: "a", at, ticks, start, summary: "{start is none}" }
-    @deliveries.push(Delivery { arrival, run: @starts.size - 1 })
+  for drawn in delays {
+    delay = 1ms * (if is_troubled { drawn } else { drawn % 2_000 })
+    summary = start?.name else "status"
+    arrival = Arrival { inverter: "a", at: @now + delay, ticks, start, summary }
+    @deliveries.push(Delivery { arrival, run, delay })
   }
 }
 
+// In a long enough silence, drift would hide a short run. So a run that hasn't been heard from gets
+// a trap through just before then: after 4 hours if the run before it took 90 s.
+fn World.wait(edit self, time: Duration) {
+  end = @now + time
+  last = @deliveries[@deliveries.size - 1]
+  if last.run < @runs.size - 1 {
+    gap = @began() - @runs[last.run].began
+    deadline = max(last.arrival.at - last.delay + (gap * 99 / 100 - 61s) * 490, @now)
+    if deadline < end and gap >= 90s {
+      @now = deadline
+      @send(none, :delivered(30_000))
+    }
+  }
+
+  @now = end
+}
+
 // Timing can't show a restart that comes just when an earlier counter starts or rolls over. The
-// tracker's own tests have those cases. If the announcement is lost, months of silence may follow,
-// whose drift would hide a run of a few hours.
-fn World.is_near_a_zero(self, announcement: Fate) -> Bool {
-  shortest_run = if announcement is :lost { 12h } else { 90s }
-  (@now - @starts[@starts.size - 1]) < shortest_run or (@starts[0] + turn - @now).abs() < 24h
+// tracker's own tests have the rollovers.
+fn World.is_near_a_zero(self) -> Bool {
+  @now - @began() < @shortest_run or (@runs[0].began + turn - @now).abs() < 24h
 }
 
 fn World.take_step(edit self, step: Step) {
   match step {
-    :wait_seconds(count) => @now += 1s * count
-    :wait_hours(count) => @now += 1h * count
+    :wait_seconds(count) => @wait(1s * count)
+    :wait_hours(count) => @wait(1h * count)
     :report(fate) => @send(none, fate)
     :restart(start, seconds_to_boot, fate) => {
-      while @is_near_a_zero(fate) { @now += 30s }
-      @starts.push(@now)
+      while @is_near_a_zero() { @now += 30s }
+      @runs.push(Run { began: @now, announcement: if fate is :lost { none } else { start } })
       @now += 1s * seconds_to_boot
       @send(start, fate)
     }
   }
 }
 
-type Steps = List<Step> where it.size <= 60
+fn World.arrivals(self) -> List<Delivery> { @deliveries.sorted_by(it => it.arrival.at) }
 
-test "each restart that's heard from is counted once, at the right time" (
+// Returns the history as a technician sees it, once it has been checked against the counts.
+fn shown(state: State) -> List<Entry> {
+  inverter = state.inverters.get("a") else panic("the inverter has been heard")
+  var entries = state.history.all().values()
+  expect inverter.restarts == entries.count(it => it.event is :restart(_))
+  expect inverter.doubts == entries.count(it => it.event is :doubt(_))
+
+  if inverter.tracker.open_doubt() is some(doubt) { entries.push(doubt) }
+  expect entries.map(it => it.at).is_sorted()
+  entries
+}
+
+test "each restart that's heard from is counted once, at the right time and as what it was" (
   steps: Steps,
   drift: Drift,
   trouble: Trouble,
   hours_to_rollover: Count,
 ) {
-  now = Moment.from_seconds(1_800_000_000)
-  var world = World { drift, trouble, now, starts: [now - turn + 1h * hours_to_rollover] }
-  world.send(none, :delivered(0))
-  for step in steps { world.take_step(step) }
+  world = live(steps, drift, trouble, hours_to_rollover, shortest_run: 90s)
 
-  var state = State(), heard_runs: List<Int> = [0]
-  for delivery in world.deliveries.sorted_by(it => it.arrival.at) {
+  // A run's opening is the first of its traps to arrive, unless a later run's has overtaken it.
+  var state = State(), openings = List<Delivery>(), has_rolled_over = false
+  first_turn = world.uptime(0, world.deliveries[0].arrival.at) / turn
+  for delivery in world.arrivals() {
     expect state.record(delivery.arrival)
-    if delivery.run > heard_runs[heard_runs.size - 1] { heard_runs.push(delivery.run) }
+    if delivery.run > (openings.last()?.run else 0) { openings.push(delivery) }
+    turns = world.uptime(0, delivery.arrival.at - delivery.delay) / turn
+    if openings.is_empty() and turns > first_turn { has_rolled_over = true }
+    expect state.inverters.get("a")?.restarts == openings.size
   }
 
-  entries = state.history.all().values()
-  expect entries.map(it => it.at).is_sorted()
-
-  restarts = entries.filter(it => it.event is :restart(_))
-  expect state.inverters.get("a")?.restarts == restarts.size
-  expect restarts.size == heard_runs.size - 1
-  for index, restart in restarts {
-    run = heard_runs[index + 1]
-    first_heard = world.deliveries.filter(it => it.run == run).map(it => it.arrival.at).min()
-    silence = (first_heard else panic("the run was heard from")) - world.starts[run]
-    expect (restart.at - world.starts[run]).abs() <= 30s + silence / 1_000 + 20ms
+  entries = shown(state)
+  for index, restart in entries.filter(it => it.event is :restart(_)) {
+    run = world.runs[openings[index].run]
+    silence = openings[index].arrival.at - run.began
+    expect (restart.at - run.began).abs() <= 30s + silence / 1_000 + 20ms
+    expect restart.event == :restart(run.announcement)
   }
+
+  // Only a delayed trap with a timestamp near zero could be from a quick restart.
+  doubts = entries.count(it => it.event is :doubt(:late_or_restart))
+  expect doubts <= world.deliveries.count(it => it.delay > 2s and 10ms * it.arrival.ticks < 33s)
+
+  rollovers = entries.count(it => it.event is :rollover)
+  expect rollovers == if has_rolled_over { 1 } else { 0 }
+  expect entries[0].event is :already_running
+  expect entries.size == 1 + openings.size + doubts + rollovers
 }
