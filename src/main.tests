@@ -65,16 +65,17 @@ test "each restart is in the history once, though the collector crashed in betwe
     send(status(6_000))  // The announcement of this restart is lost.
     wait(5m)
     send(status(300))
-    send(Packet { generic: 1, ticks: 100 }.bytes())  // This one's announcement is overtaken.
+    send(Packet { generic: 1, ticks: 100 }.bytes())  // This one's announcement is overtaken by 2 s.
     expect request("history 10.0.0.7") == """
       2027-03-01T08:00:00Z  started, before its first trap (not counted)
       2027-03-01T09:05:00Z  restart 1: cold start
       2027-03-01T09:09:00Z  restart 2: its timestamp reset, and no announcement came
       2027-03-01T09:14:57Z  restart 3: warm start
+      2027-03-01T09:15:00Z  doubtful: either a trap was delayed, or it restarted again within seconds (not counted); later traps may settle this
       end
 
       """
-    expect request("inverters").contains("restarts 3  doubts 0  traps 7\n")
+    expect request("inverters").contains("restarts 3  doubts 1  traps 7\n")
     traps = request("traps 10.0.0.7")
     expect traps.lines()[2].contains("duplicate") and traps.lines()[3].contains("late")
   })

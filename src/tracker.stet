@@ -76,7 +76,10 @@ fn run_of(trap: Sighting) -> Run {
 pub fn Tracker.judge(self, trap: Sighting) -> Verdict {
   if @run.is_reset_by(trap) or @run.is_ended_by_announcement(trap) { return :restart }
   if @is_previous_run_alive(trap) { return :withdraws_restart }
-  if @run.is_announced_by(trap) { return :announcement }
+  if @run.is_announced_by(trap) {
+    return if @may_be_from_an_earlier_run(trap) { :late } else { :announcement }
+  }
+
   if @judge_by_rival(trap) is some(verdict) { return verdict }
   if @run.counter.fits(trap, max_delay) { @run.judge_fitting(trap) } else { @judge_stray(trap) }
 }
@@ -119,6 +122,13 @@ fn Tracker.is_previous_run_alive(self, trap: Sighting) -> Bool {
 
 fn Run.is_announced_by(self, trap: Sighting) -> Bool {
   trap.is_announcement() and @announcement is none and @counter.fits(trap, max_delay)
+}
+
+// If this run took an earlier one's announcement, its own would then count as another restart.
+fn Tracker.may_be_from_an_earlier_run(self, trap: Sighting) -> Bool {
+  @previous is some(previous)
+    and not trap.surely_began_after(previous.started)
+    and @run.may_have_overtaken(trap)
 }
 
 fn Run.suits_better(self, trap: Sighting, than: Run) -> Bool {
@@ -165,6 +175,10 @@ fn Run.judge_fitting(self, trap: Sighting) -> Verdict {
 
 // Judges a trap that neither fits the run nor shows a restart.
 fn Tracker.judge_stray(self, trap: Sighting) -> Verdict {
+  if trap.start is not none and @run.may_be_cut_short_by(trap) {
+    return :doubtful(:late_or_restart)
+  }
+
   if trap.is_copy { return :duplicate }
   if trap.surely_began_after(@run.started) {
     return :doubtful(if trap.ticks < @run.counter.ticks { :fell_back } else { :off_pace })
@@ -229,7 +243,13 @@ pub fn Tracker.observe(edit self, trap: Sighting) -> Outcome {
     :announcement => {
       @run.announcement = trap.start
       outcome.revised = :restart(trap.start)
-      @follow(trap, edit outcome)
+
+      // If it's this late, the run's own announcement may have been lost, and this be the next's.
+      if @run.may_be_cut_short_by(trap) {
+        @suspect(trap, :late_or_restart, edit outcome)
+      } else {
+        @follow(trap, edit outcome)
+      }
     }
     :in_order => @follow(trap, edit outcome)
     :doubtful(:start_without_reset) => {
@@ -255,10 +275,15 @@ fn Tracker.restart(edit self, run: Run, edit outcome: Outcome) {
 fn Tracker.follow(edit self, trap: Sighting, edit outcome: Outcome) {
   if @run.counter.advance(trap) <= 0s { return }
 
-  // If this counter is plainly still running, there was no restart. If the trap suits both, later
-  // ones won't tell them apart any better.
-  if @rival is some(rival) and @run.suits_better(trap, than: rival.run) { @rival = none }
-  @leave_in_doubt(trap.arrived, edit outcome)
+  // If the trap suits both runs, later ones won't tell them apart any better. If it suits this one,
+  // there was no restart, unless it could have been sent just before one.
+  if @rival is some(rival) {
+    if not @run.suits_better(trap, than: rival.run) {
+      @leave_in_doubt(trap.arrived, edit outcome)
+    } else if not rival.run.may_have_overtaken(trap) {
+      @rival = none
+    }
+  }
 
   if @run.counter.rolls_over_before(trap) { @add(trap.arrived, :rollover, edit outcome) }
   @run.counter = trap.counter()

@@ -55,9 +55,14 @@ test "a restart whose announcement is lost is counted, even if the timestamp wen
 }
 
 test "an announcement that's overtaken doesn't count again" {
-  story = play([trap(0s, 5h), trap(1h + 3s, 3s), cold(1h + 20s, 1s)])
-  expect story.verdicts == [:restart, :announcement]
+  traps = [trap(0s, 5h), trap(1h + 3s, 3s), cold(1h + 20s, 1s), trap(1h + 1m, 1m)]
+  story = play(traps)
+  expect story.verdicts == [:restart, :announcement, :in_order]
   expect story.history[1..] == [entry(1h, :restart(:cold))]
+
+  // Until the last trap, it could also have been from a second restart.
+  expect play(traps[..3]).history[1..]
+    == story.history[1..] + [entry(1h + 20s, :doubt(:late_or_restart))]
 }
 
 test "an announcement counts though it has the same delay as a doubtful trap" {
@@ -66,8 +71,14 @@ test "an announcement counts though it has the same delay as a doubtful trap" {
     == [entry(1h, :restart(:cold)), entry(1h + 5s, :doubt(:late_or_restart))]
 }
 
+test "a run doesn't take the announcement of the one before it, and then count its own" {
+  story = play([cold(31s, 31s), trap(32s, 1s), again(cold(33s, 31s)), warm(33s, 1s)])
+  expect story.history == [entry(0s, :restart(:cold)), entry(31s, :restart(:warm))]
+}
+
 test "an inverter's first start counts once it's announced" {
-  expect play([trap(3s, 3s), cold(5s, 1s)]).history == [entry(0s, :restart(:cold))]
+  expect play([trap(3s, 3s), cold(3s, 1s)]).history == [entry(0s, :restart(:cold))]
+  expect play([trap(3s, 3s), cold(5s, 1s), trap(1m, 1m)]).history == [entry(0s, :restart(:cold))]
 }
 
 test "duplicates and late traps aren't counted" {
@@ -140,6 +151,11 @@ test "a doubt is dropped when the old counter turns out to be running" {
   expect play([cold(0s, 0s), stray, trap(1m, 1m)]).history == [entry(0s, :restart(:cold))]
 }
 
+test "a trap from just before a quick restart doesn't clear the doubt about it" {
+  story = play([cold(0s, 0s), again(cold(10s, 0s)), trap(11s, 9900ms), trap(70s, 1m)])
+  expect story.history[1..] == [entry(10s, :doubt(:late_or_restart))]
+}
+
 test "a backlog of very late traps leaves one doubt, and then none" {
   backlog = [trap(0s, 5h), trap(1s, 1h), trap(1s, 1h + 1s), trap(1s, 2h), trap(2s, 3h)]
   expect play(backlog).history[1..] == [entry(1s, :doubt(:fell_back))]
@@ -160,7 +176,7 @@ test "a duplicate isn't counted when a later trap has the same delay" {
 }
 
 test "a duplicate isn't taken for the announcement of a restart that comes just after it" {
-  story = play([cold(0s, 0s), again(cold(30s, 0s)), trap(32s, 1s), warm(41s, 0s)])
+  story = play([cold(0s, 0s), again(cold(30s, 0s)), trap(32s, 1s), warm(41s, 0s), trap(91s, 1m)])
   expect story.history[1..] == [entry(30s, :doubt(:late_or_restart)), entry(31s, :restart(:warm))]
 }
 
@@ -214,6 +230,11 @@ test "each start of a fast boot loop is counted or doubted" {
   history = play(starts).history
   expect history.map(it => it.at) == starts.map(it => it.arrived)
   expect history.all(it => it.event is :restart(some(:cold)) | :doubt(:late_or_restart))
+}
+
+test "a start isn't missed after a late trap from a short run has passed for the next one's" {
+  story = play([cold(0s, 0s), warm(20s, 0s), trap(21s, 19s), again(cold(35s, 0s))])
+  expect story.history[1..] == [entry(20s, :restart(:warm)), entry(35s, :doubt(:late_or_restart))]
 }
 
 test "a stray trap and a possible quick restart don't share a doubt" {

@@ -38,7 +38,7 @@ type World {
 }
 
 fn live(
-  steps: Steps,
+  steps: [Step],
   drift: Drift,
   trouble: Trouble,
   hours_to_rollover: Count,
@@ -170,4 +170,49 @@ test "each restart that's heard from is counted once, at the right time and as w
   expect rollovers == if has_rolled_over { 1 } else { 0 }
   expect entries[0].event is :already_running
   expect entries.size == 1 + openings.size + doubts + rollovers
+}
+
+test "however short the runs are, no restart is invented or withdrawn" (
+  steps: Steps,
+  drift: Drift,
+  trouble: Trouble,
+  hours_to_rollover: Count,
+) {
+  world = live(steps, drift, trouble, hours_to_rollover, shortest_run: 0s)
+  var state = State(), heard_runs = Set.of([0])
+  for delivery in world.arrivals() {
+    expect state.record(delivery.arrival)
+    heard_runs.add(delivery.run)
+    expect (state.inverters.get("a")?.restarts else 0) < heard_runs.size
+  }
+
+  expect not shown(state).any(it => it.event is :withdrawn)
+}
+
+// Gets each announcement through, and has the inverter run for 6 s after it.
+fn announced(step: Step) -> List<Step> {
+  :restart(start, seconds_to_boot, fate) = step else return [step]
+  [
+    :restart(start, seconds_to_boot, if fate is :lost { :delivered(0) } else { fate }),
+    :wait_seconds(6),
+  ]
+}
+
+test "on a calm network, every start that's announced is counted or doubted" (
+  steps: Steps,
+  drift: Drift,
+  hours_to_rollover: Count,
+) {
+  world = live(steps.flat_map(announced), drift, :calm, hours_to_rollover, shortest_run: 0s)
+  var state = State()
+  for delivery in world.arrivals() { expect state.record(delivery.arrival) }
+
+  // The traps of two short runs can also get mixed up, and raise a doubt of their own. So each
+  // start is looked for by its time.
+  entries = shown(state).filter(it => it.event is :restart(_) | :doubt(_))
+  for run in 1..world.runs.size {
+    announcement = world.deliveries.first_where(it => it.run == run) else panic("it was announced")
+    sent = announcement.arrival.at - announcement.delay
+    expect entries.any(it => world.runs[run].began - 100ms <= it.at <= sent + 2100ms)
+  }
 }
