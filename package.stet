@@ -6,3 +6,4 @@ limits src/main.stet
   may read $BACKUP_SENT
   may edit $--data
   may connect to 127.0.0.1:($--port or 16200)
+  nobody may use saved_state.Tx.skip_proof

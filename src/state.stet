@@ -1,4 +1,6 @@
 // The stored data, and the rules that every change to it has to follow.
+part in_step
+
 import sha256
 import server/saved_state
 import server/store
@@ -26,7 +28,7 @@ pub data Inverter {
   doubts: Size = 0,
 }
 
-fn Inverter.tally(edit self, event: Event, change: Int) {
+inline fn Inverter.tally(edit self, event: Event, change: Int) {
   match event {
     :restart(_) => @restarts += change
     :doubt(_) => @doubts += change
@@ -38,6 +40,8 @@ pub data StoredTrap { arrived: Moment, ticks: u32, summary: Text, verdict: Verdi
 
 // An inverter's address, and a number that counts from 0.
 pub type RowKey = (Text, Int)
+
+type History = store.Table<RowKey, Entry, store.OnDisk>
 
 pub data TrapIndexes { contents: store.Index<(Text, [u8; 32])> }
 
@@ -71,25 +75,48 @@ pub State is saved_state.Stored {
     })
 
     tx.guard_rule("history is never removed, redated or put out of order", is_in_order)
+
+    // Every change that the program can make keeps the tables in step, and so passes that check.
+    if not tx.skips_proof {
+      proved require if before.is_valid() { after.is_valid() }
+      proved require if before.is_valid() { is_in_order }
+    }
   }
 }
 
 pub fn State.last_arrival(self) -> Moment? { @inverters.all().map(row => row.value().heard).max() }
 
-// Returns false if the inverter is new, and there's no room for another.
-pub fn State.record(edit self, arrival: Arrival, quotas: Quotas = Quotas {}) -> Bool {
+// Returns false if the inverter is new, and there's no room for another. This and its helpers are
+// `inline` so that `recording_never_panics` can carry what it knows into them.
+pub inline fn State.record(edit self, arrival: Arrival, quotas: Quotas = Quotas {}) -> Bool {
+  claim if (old self).is_valid() { @is_valid() }
+
+  // No trap is refused while there's room, and one that's refused changes nothing.
+  claim result
+    == ((old @inverters).row(arrival.inverter) is not none
+      or (old @inverters).count_in(:all) < quotas.inverters)
+  claim if not result { identical(self, old self) }
+
+  // The history gets just what the tracker decided, and no other inverter's is touched.
+  claim if result and (old self).is_valid() {
+    any is_copy: Bool { has_recorded(old self, self, arrival, is_copy) }
+  }
+
+  claim others_are_alone(old @history, @history, arrival.inverter)
+
   Arrival { inverter: address, at, ticks, start, summary } = arrival
   if not @inverters.has(address) and @inverters.size() >= quotas.inverters { return false }
 
   sighting = Sighting { arrived: at, ticks, start, is_copy: @has_original_of(arrival) }
   (observed, outcome) = observe(@inverters.get(address), sighting)
   var inverter = observed
-  if outcome.revised is some(event) { @revise_start(address, edit inverter, event) }
-  for entry in outcome.added {
-    @history.insert((address, inverter.entries), entry)
-    inverter.entries += 1
-    inverter.tally(entry.event, 1)
+  prove if (old self).is_in_step(address) { counts_match(@history, address, inverter) }
+  prove if (old self).is_in_step(address) and outcome.revised is not none {
+    log(@history, address, inverter.entries).count(it => is_start(it)) > 0
   }
+
+  write(edit @history, address, edit inverter, outcome)
+  prove if (old self).is_in_step(address) { @traps.row((address, inverter.traps)) is none }
 
   trap = StoredTrap { arrived: at, ticks, summary, verdict: outcome.verdict }
   @traps.insert((address, inverter.traps), trap)
@@ -99,6 +126,23 @@ pub fn State.record(edit self, arrival: Arrival, quotas: Quotas = Quotas {}) -> 
 
   inverter.traps += 1
   @inverters.put(address, inverter)
+  prove if (old self).is_valid() { has_recorded(old self, self, arrival, sighting.is_copy) } by {
+    prove (old self).is_in_step(address)
+  }
+
+  prove if (old self).is_valid() { @is_in_step(address) } by {
+    prove (old self).is_in_step(address)
+    if (old @inverters).row(address) is some(was) {
+      still_follows(was.tracker, inverter.tracker, outcome, log(old @history, address, was.entries))
+    }
+  }
+
+  prove every other: Text {
+    if (old self).is_valid() and other != address { @is_in_step(other) }
+  } by {
+    other_stays_in_step(old self, self, other)
+  }
+
   true
 }
 
@@ -109,6 +153,9 @@ fn State.has_original_of(self, arrival: Arrival) -> Bool {
 }
 
 fn observe(take known: Inverter?, sighting: Sighting) -> (Inverter, Outcome) {
+  claim is_step(known?.tracker, result.0.tracker, result.1)
+  claim counts(result.0) == if known is some(was) { counts(was) } else { (0, 0, 0, 0) }
+
   var inverter = known else {
     (first, outcome) = tracker.begin(sighting)
     return (Inverter { tracker: first, heard: sighting.arrived }, outcome)
@@ -119,15 +166,84 @@ fn observe(take known: Inverter?, sighting: Sighting) -> (Inverter, Outcome) {
   (inverter, outcome)
 }
 
-// Replaces the event that began the inverter's current run.
-fn State.revise_start(edit self, address: Str, edit inverter: Inverter, event: Event) {
-  for number in reverse 0..inverter.entries {
-    entry = @history.get((address, number)) else panic("history is never removed")
-    if entry.event is not :restart(_) | :already_running { continue }
-    inverter.tally(entry.event, -1)
-    inverter.tally(event, 1)
-    return @history.put((address, number), Entry { ..entry, event })
+// Brings an inverter's rows and counts up to date with what its tracker made of a trap.
+inline fn write(edit history: History, address: Str, edit inverter: Inverter, outcome: Outcome) {
+  claim if old counts_match(history, address, inverter) {
+    counts_match(history, address, inverter)
+      and log(history, address, inverter.entries)
+        == applied(old log(history, address, inverter.entries), outcome)
   }
 
+  claim others_are_alone(old history, history, address)
+
+  if outcome.revised is some(event) { revise_start(edit history, address, edit inverter, event) }
+  append(edit history, address, edit inverter, outcome.added)
+}
+
+// Replaces the event that began the inverter's current run.
+inline fn revise_start(edit history: History, address: Str, edit inverter: Inverter, event: Event) {
+  spec before = old log(history, address, inverter.entries)
+  spec was_counted = old counts_match(history, address, inverter)
+  claim if was_counted {
+    counts_match(history, address, inverter)
+      and log(history, address, inverter.entries) == revised(before, event)
+  }
+
+  claim others_are_alone(old history, history, address)
+
+  for number in reverse 0..inverter.entries {
+    invariant every later in number..inverter.entries { not is_start(before[later]) }
+
+    prove if was_counted { history.row((address, number)) == before[number] }
+    entry = history.get((address, number)) else panic("history is never removed")
+    if entry.event is not :restart(_) | :already_running { continue }
+    prove if was_counted and entry.event is :restart(_) { inverter.restarts > 0 }
+    prove if was_counted {
+      inverter.restarts <= inverter.entries and inverter.doubts <= inverter.entries
+    }
+
+    inverter.tally(entry.event, -1)
+    inverter.tally(event, 1)
+    history.put((address, number), Entry { ..entry, event })
+    prove before[number] == entry
+    prove before.find_last_where(it => is_start(it)) == number
+    prove log(history, address, inverter.entries)
+      == before.with_item_at(number, Entry { ..entry, event })
+    return
+  }
+
+  prove before.count(it => is_start(it)) == 0
   panic("every run's start is in the history")
+}
+
+inline fn append(edit history: History, address: Str, edit inverter: Inverter, entries: [Entry]) {
+  spec before = old log(history, address, inverter.entries)
+  spec was_counted = old counts_match(history, address, inverter)
+  claim if was_counted {
+    counts_match(history, address, inverter)
+      and log(history, address, inverter.entries) == before + entries
+  }
+
+  claim others_are_alone(old history, history, address)
+
+  for done, entry in entries {
+    invariant others_are_alone(old history, history, address)
+    invariant if was_counted {
+      counts_match(history, address, inverter)
+        and log(history, address, inverter.entries) == before + entries[..done]
+    }
+
+    invariant inverter.entries == old inverter.entries + done
+
+    prove if was_counted { history.row((address, inverter.entries)) is none }
+    prove if was_counted {
+      inverter.restarts <= inverter.entries and inverter.doubts <= inverter.entries
+    }
+
+    spec so_far = log(history, address, inverter.entries)
+    history.insert((address, inverter.entries), entry)
+    inverter.entries += 1
+    inverter.tally(entry.event, 1)
+    prove log(history, address, inverter.entries) == so_far + [entry]
+  }
 }

@@ -50,3 +50,21 @@ test "history can't be removed, redated or put out of order" {
   expect not is_allowed(state => state.history.put(("a", 0), entry_at(1)))
   expect not is_allowed(state => state.history.remove(("a", 0)))
 }
+
+test "an announcement after a withdrawal goes to the run that was restored" {
+  var state = State {}
+  for trap in [
+    arrival("a", 0),
+    arrival("b", 0),
+    arrival("a", 60),
+    Arrival { ..arrival("a", 300), ticks: 0 },
+    arrival("a", 400),
+    Arrival { ..arrival("a", 410), start: :warm },
+  ] {
+    expect state.record(trap)
+  }
+
+  expect state.history.all().values().map(it => it.event)
+    == [:restart(:warm), :withdrawn, :already_running]
+  expect state.inverters.all().values().map(it => it.restarts) == [1, 0]
+}

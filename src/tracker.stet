@@ -213,6 +213,11 @@ pub fn Tracker.observe(edit self, trap: Sighting) -> Outcome {
     @run.started == old @run.started and @previous == old @previous
   }
 
+  // What's saved relies on these.
+  claim result.added.size <= 4
+  claim result.revised is none | some(:withdrawn) | some(:restart(_))
+  claim every entry in result.added { entry.event is not :already_running }
+
   // A doubtful trap always leaves a doubt for the technician to see.
   claim if result.verdict is :doubtful(_) {
     @open_doubt() is not none or result.added.any(entry => entry.event is :doubt(_))
