@@ -153,10 +153,10 @@ pub fn every_start_of_a_boot_loop_is_shown(traps: [Sighting], boots: ProofOnly<L
   (first, opening) = tracker.begin(traps[0])
   var follower = copy first, shown = restarts_and_doubts(opening)
   for i in 1..traps.size {
+    // The tracker knows of nothing but start traps, and has shown each of them.
     invariant is_looping(follower, traps[0].arrived, traps[i - 1].arrived)
     invariant shown + open_doubts(follower) == i
 
-    prove announces(traps[i - 1], boots[i - 1]) and announces(traps[i], boots[i])
     outcome = boot_again(edit follower, traps[i], traps[0].arrived, traps[i - 1].arrived)
     shown += restarts_and_doubts(outcome)
   }

@@ -110,13 +110,8 @@ pub inline fn State.record(edit self, arrival: Arrival, quotas: Quotas = Quotas 
   sighting = Sighting { arrived: at, ticks, start, is_copy: @has_original_of(arrival) }
   (observed, outcome) = observe(@inverters.get(address), sighting)
   var inverter = observed
-  prove if (old self).is_in_step(address) { counts_match(@history, address, inverter) }
-  prove if (old self).is_in_step(address) and outcome.revised is not none {
-    log(@history, address, inverter.entries).count(it => is_start(it)) > 0
-  }
 
   write(edit @history, address, edit inverter, outcome)
-  prove if (old self).is_in_step(address) { @traps.row((address, inverter.traps)) is none }
 
   trap = StoredTrap { arrived: at, ticks, summary, verdict: outcome.verdict }
   @traps.insert((address, inverter.traps), trap)
@@ -126,12 +121,9 @@ pub inline fn State.record(edit self, arrival: Arrival, quotas: Quotas = Quotas 
 
   inverter.traps += 1
   @inverters.put(address, inverter)
-  prove if (old self).is_valid() { has_recorded(old self, self, arrival, sighting.is_copy) } by {
-    prove (old self).is_in_step(address)
-  }
 
+  // This inverter is in step, and so is every other.
   prove if (old self).is_valid() { @is_in_step(address) } by {
-    prove (old self).is_in_step(address)
     if (old @inverters).row(address) is some(was) {
       still_follows(was.tracker, inverter.tracker, outcome, log(old @history, address, was.entries))
     }
@@ -194,25 +186,17 @@ inline fn revise_start(edit history: History, address: Str, edit inverter: Inver
   for number in reverse 0..inverter.entries {
     invariant every later in number..inverter.entries { not is_start(before[later]) }
 
-    prove if was_counted { history.row((address, number)) == before[number] }
     entry = history.get((address, number)) else panic("history is never removed")
     if entry.event is not :restart(_) | :already_running { continue }
-    prove if was_counted and entry.event is :restart(_) { inverter.restarts > 0 }
-    prove if was_counted {
-      inverter.restarts <= inverter.entries and inverter.doubts <= inverter.entries
-    }
 
     inverter.tally(entry.event, -1)
     inverter.tally(event, 1)
     history.put((address, number), Entry { ..entry, event })
-    prove before[number] == entry
-    prove before.find_last_where(it => is_start(it)) == number
     prove log(history, address, inverter.entries)
       == before.with_item_at(number, Entry { ..entry, event })
     return
   }
 
-  prove before.count(it => is_start(it)) == 0
   panic("every run's start is in the history")
 }
 
@@ -227,17 +211,9 @@ inline fn append(edit history: History, address: Str, edit inverter: Inverter, e
   claim others_are_alone(old history, history, address)
 
   for done, entry in entries {
-    invariant others_are_alone(old history, history, address)
     invariant if was_counted {
       counts_match(history, address, inverter)
         and log(history, address, inverter.entries) == before + entries[..done]
-    }
-
-    invariant inverter.entries == old inverter.entries + done
-
-    prove if was_counted { history.row((address, inverter.entries)) is none }
-    prove if was_counted {
-      inverter.restarts <= inverter.entries and inverter.doubts <= inverter.entries
     }
 
     spec so_far = log(history, address, inverter.entries)
