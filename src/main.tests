@@ -111,6 +111,12 @@ test "a doubt becomes a restart if no delay explains it, and otherwise stays" {
     send(status(30_000))
     expect request("inverters").contains("restarts 1  doubts 2")
 
+    // The second doubt is still open, and a power failure doesn't lose it.
+    shown = request("history 10.0.0.7")
+    power_loss()
+    start([])
+    expect request("history 10.0.0.7") == shown
+
     wait(1m)
     send(status(36_000))
     expect request("inverters").contains("restarts 2  doubts 1")

@@ -110,7 +110,6 @@ pub inline fn State.record(edit self, arrival: Arrival, quotas: Quotas = Quotas 
   sighting = Sighting { arrived: at, ticks, start, is_copy: @has_original_of(arrival) }
   (observed, outcome) = observe(@inverters.get(address), sighting)
   var inverter = observed
-
   write(edit @history, address, edit inverter, outcome)
 
   trap = StoredTrap { arrived: at, ticks, summary, verdict: outcome.verdict }

@@ -49,6 +49,9 @@ fn Rival.may_be_a_delay(self) -> Bool { @doubt is :late_or_restart }
 
 // A doubt that later traps may yet settle. It's shown after the history.
 pub fn Tracker.open_doubt(self) -> Entry? {
+  claim (result is none) == (@rival is none)
+  claim if result is some(entry) { entry.event is :doubt(_) and @latest <= entry.at }
+
   first = (try @rival).first_doubt()
   Entry { at: max(@latest, first.since), event: :doubt(first.doubt) }
 }
