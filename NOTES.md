@@ -17,6 +17,7 @@
 - An inverter is known by the agent address in its traps, or by the sender's address if that's 0.0.0.0. One that changes its address starts a new history.
 - The start before an inverter's first trap only counts as a restart if it's announced. Its time supposes that the counter hadn't yet rolled over.
 - Once a run is known, a start trap only announces it if its timestamp is 10 minutes or less.
+- For 30 s after a restart, a start trap that could be from the run before isn't taken for its announcement.
 - A trap is a copy if one with the same timestamp and contents came from that inverter in the last hour.
 - A restart that would be dated before the previous entry in the history gets that entry's time.
 - The collector reads the machine's date when it starts, and keeps its own time from then on. It never starts earlier than the last saved trap, and logs it if the two clocks come to differ by over 30 s. So set the clock before starting it, and don't suspend the machine. If the date has been moved forward between two starts, an inverter that had been up for less than that difference seems to have restarted.
