@@ -280,6 +280,9 @@ test "traps that race each other count one restart, while a technician reads" {
         () => { expect request("history 10.0.0.7").ends_with("end\n") },
       ),
     )
+
+    // Nothing tells a sender that its trap has been saved, and the simulation holds tasks up.
+    wait(1s)
     expect request("inverters").contains("restarts 1  doubts 0  traps 5\n")
     expect request("history 10.0.0.7").ends_with("restart 1: cold start\nend\n")
   })
