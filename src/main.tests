@@ -164,6 +164,18 @@ test "setting the machine's clock doesn't make a restart, or hide one" {
   })
 }
 
+test "a start isn't counted again when the collector takes up a date that was corrected" {
+  with_collector(() => {
+    send(cold_start(0))
+    move_clock(3h)
+    send_sigterm()
+    start([])
+    wait(1m)
+    send(status(6_000))
+    expect request("history 10.0.0.7") == "2027-03-01T09:00:00Z  restart 1: cold start\nend\n"
+  })
+}
+
 test "history doesn't go back if the collector starts with an earlier date" {
   with_collector(() => {
     send(cold_start(0))
