@@ -176,6 +176,51 @@ test "a start isn't counted again when the collector takes up a date that was co
   })
 }
 
+type Ending = keeps_running | is_stopped | crashes
+type News = nothing | report | announced_restart | silent_restart
+type Minutes = Int where 0 <= it <= 600
+
+// The clock is set, then the collector may be started again, and then the inverter may be heard.
+data Round { minutes: Minutes, ending: Ending, news: News }
+
+type Rounds = List<Round> where it.size <= 4
+
+test "however the clock is set while the collector runs, no restart is invented" (rounds: Rounds) {
+  directions = each([1, 1], [1, -1], [-1, 1])
+  with_collector(() => {
+    var began = checkpoint().since, restarts = 1
+    send(cold_start(0))
+    for index, round in rounds {
+      move_clock(1m * round.minutes * directions[index % 2])
+      wait(70s, jumps: 2)
+      if round.ending is not :keeps_running {
+        if round.ending is :is_stopped { send_sigterm() } else { kill() }
+        start([])
+      }
+
+      if round.news is :announced_restart | :silent_restart {
+        began = checkpoint().since
+        restarts += 1
+      }
+
+      ticks = (checkpoint().since - began) / 10
+      if round.news is not :nothing {
+        send(if round.news is :announced_restart { cold_start(ticks) } else { status(ticks) })
+      }
+    }
+
+    history = request("history 10.0.0.7").trim_suffix("end\n")
+    shown = history.count("Z  restart ")
+
+    // Time that's lost by setting the clock back can hide a restart, or look like a jump.
+    if directions.has(-1) {
+      expect shown <= restarts
+    } else {
+      expect shown == restarts and history.lines().size == restarts
+    }
+  })
+}
+
 test "history doesn't go back if the collector starts with an earlier date" {
   with_collector(() => {
     send(cold_start(0))
