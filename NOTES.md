@@ -20,7 +20,9 @@
 - For 30 s after a restart, a start trap that could be from the run before isn't taken for its announcement.
 - A trap is a copy if one with the same timestamp and contents came from that inverter in the last hour.
 - A restart that would be dated before the previous entry in the history gets that entry's time.
-- The collector reads the machine's date when it starts, and keeps its own time from then on. It never starts earlier than the last saved trap, and logs it if the two clocks come to differ by over 30 s. So set the clock before starting it, and don't suspend the machine. If the date has been moved forward between two starts, an inverter that had been up for less than that difference seems to have restarted.
+- The collector reads the machine's date when it starts, and keeps its own time from then on. It never starts earlier than the last saved trap, and logs it if the two clocks come to differ by over 30 s. So set the clock before starting it, and don't suspend the machine.
+- If the date is set forward while the collector runs, it takes that up at its next start, and counts no restart for it. Each inverter's "up since" and "last heard" move forward too, but its history keeps its dates. The collector notices the change at the next trap, within 10 s, or when it's stopped, and won't start if it can't save the move.
+- If the date is set forward while the collector is stopped, an inverter that had been up for less than that difference seems to have restarted. If it's set back, the next start loses that time, which can look like a jump of the counter or hide a restart.
 - History is kept for good, for up to 10,000 inverters. After that, traps from new addresses are discarded. Each inverter's latest 1,000 traps are kept.
 - A trap is discarded if it can't be saved, or if 4,096 datagrams or 2 MiB are already waiting to be. The counts of discards start again with the collector.
 - The community is never saved or shown, and nothing is ever sent to an inverter.

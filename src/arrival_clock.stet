@@ -11,8 +11,13 @@ pub fn ArrivalClock.new(last_arrival: Moment?) -> ArrivalClock {
   ArrivalClock { origin: max(date, last_arrival else date), started: Clock.monotonic() }
 }
 
+fn ArrivalClock.reading(self) -> Moment { @origin + (Clock.monotonic() - @started) }
+
+// How far it's behind the machine's clock, if that has been set forward.
+pub fn ArrivalClock.lag(self) -> Duration { max(Clock.now() - @reading(), 0s) }
+
 pub fn ArrivalClock.now(edit self) -> Moment {
-  now = @origin + (Clock.monotonic() - @started)
+  now = @reading()
   date = Clock.now()
   if not @has_warned and (date - now).abs() > timing.max_delay {
     Log.line("this machine's clock says {date}, but the history goes on from {now}")

@@ -16,6 +16,11 @@ const inbox_size = 4_096
 const inbox_bytes = 2 << 20
 const batch_size = 128
 
+// The clock's lag is looked at this often when no traps come, and saved if it has changed this
+// much.
+const lag_check_period = 10s
+const lag_precision = 1s
+
 pub data Datagram { sender: addr.Addr, arrived: Moment, bytes: List<u8> }
 
 pub shared port Inbox = queue.Queue<Datagram> { handle }
@@ -49,9 +54,18 @@ fn Tally.add(edit self, reason: Str, count: Size) { @counts.get_or_insert(reason
 
 fn Tally.lines(self) -> List<Text> { @counts.map((reason, count) => "{count}  {reason}") }
 
+// Takes up the machine's date, which may have been set forward while the collector last ran.
+pub fn start_clock() -> ArrivalClock {
+  if database.state().clock_lag > 0s {
+    database.change(rules.no_caller(), (state, tx) => state.catch_up(tx.now))
+  }
+
+  ArrivalClock(database.state().last_arrival())
+}
+
 // Runs until it's canceled.
-pub fn receive(socket: net.Socket) {
-  var clock = ArrivalClock(database.state().last_arrival())
+pub fn receive(socket: net.Socket, started_clock: ArrivalClock) {
+  var clock = copy started_clock
   var buffer = List<u8>()
   buffer.reserve(max_datagram_size + 1)
   while not tasks.is_canceled() {
@@ -82,11 +96,25 @@ fn enqueue(take datagram: Datagram) -> Bool {
 // Makes `save` return, once it has saved what's in the inbox.
 pub fn finish() { queue.close(inbox) }
 
-pub fn save() {
-  while queue.pop_many(inbox, batch_size) is :ok(datagrams) {
-    arrivals = datagrams.filter_map(datagram => decode(datagram))
-    if not arrivals.is_empty() { save_batch(arrivals) }
-    Backlog.release(datagrams.sum(datagram => datagram.bytes.size))
+pub fn save(clock: ArrivalClock) {
+  loop {
+    next = tasks.limit_waits(lag_check_period, () => queue.pop_many(inbox, batch_size))
+    save_lag(clock.lag())
+    if next is :ok(datagrams) {
+      arrivals = datagrams.filter_map(datagram => decode(datagram))
+      if not arrivals.is_empty() { save_batch(arrivals) }
+      Backlog.release(datagrams.sum(datagram => datagram.bytes.size))
+    }
+
+    if next is :done or tasks.is_canceled() { return }
+  }
+}
+
+// If this fails, the next call tries again.
+fn save_lag(lag: Duration) {
+  if (lag - database.state().clock_lag).abs() <= lag_precision { return }
+  database.change(rules.no_caller(), (state, _) => state.set_clock_lag(lag)) catch e {
+    Log.line("the change to this machine's clock may not have been saved: {e}")
   }
 }
 

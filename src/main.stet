@@ -7,6 +7,7 @@ import tasks
 import server/listener
 import server/saved_state
 import server/saved_state_disk
+import ./arrival_clock { ArrivalClock }
 import ./ask
 import ./intake { Backlog, Discards, Inbox }
 import ./review
@@ -38,14 +39,15 @@ fn serve(options: ServeOptions, review_port: net.Port) {
     socket = net.listen_udp(options.listen.host, options.listen.port)
     with Inbox = intake.new_inbox(), Backlog = intake.Budget {}, Discards = intake.Tally {} {
       database.upkeep().run(() => {
-        _ = tasks.all(() => listen(socket, review_port), intake.save)
+        clock = intake.start_clock()
+        _ = tasks.all(() => listen(socket, review_port, clock), () => intake.save(clock))
       })
     }
   }
 }
 
 // Takes traps and review requests until the program is told to stop.
-fn listen(socket: net.Socket, review_port: net.Port) {
+fn listen(socket: net.Socket, review_port: net.Port, clock: ArrivalClock) {
   has_listened = listener.serve(
     "127.0.0.1",
     review_port,
@@ -53,7 +55,7 @@ fn listen(socket: net.Socket, review_port: net.Port) {
     port => Console.line("ready, with the review port at {port}"),
     connection => review.handle_connection(edit connection),
     review.send_goodbye,
-    background: () => intake.receive(socket),
+    background: () => intake.receive(socket, clock),
   )
   if not has_listened { tasks.quit(1) }
   intake.finish()

@@ -57,6 +57,7 @@ pub type State {
   pub readonly inverters: store.Table<Text, Inverter> = store.Table(),
   pub readonly history: store.Table<RowKey, Entry, store.OnDisk> = store.Table(),
   pub readonly traps: store.Table<RowKey, StoredTrap, store.OnDisk, TrapIndexes> = store.Table(),
+  pub readonly clock_lag: Duration = 0s,  // how far arrival times are behind the machine's clock
 }
 
 pub State is store.Tables
@@ -85,6 +86,26 @@ pub State is saved_state.Stored {
 }
 
 pub fn State.last_arrival(self) -> Moment? { @inverters.all().map(row => row.value().heard).max() }
+
+pub fn State.set_clock_lag(edit self, lag: Duration) { @clock_lag = lag }
+
+// Arrival times are about to go on from this date, and so make up their lag. The inverters' times
+// move up with them, or it would seem that time had passed which no inverter had counted.
+pub fn State.catch_up(edit self, date: Moment) {
+  claim if (old self).is_valid() { @is_valid() }
+  claim identical(@history, old @history)
+
+  gain = (date - (@last_arrival() else date)).clamp(0s, max(@clock_lag, 0s))
+  @clock_lag = 0s
+  for address in @inverters.all().keys() {
+    invariant identical(@history, old @history)
+    invariant if (old self).is_valid() { @is_valid() }
+
+    was = @inverters.get(address) else panic("its key is in the table")
+    moved = Inverter { ..was, tracker: was.tracker.later_by(gain), heard: was.heard + gain }
+    @inverters.put(address, moved)
+  }
+}
 
 // Returns false if the inverter is new, and there's no room for another. This and its helpers are
 // `inline` so that `recording_never_panics` can carry what it knows into them.

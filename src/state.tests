@@ -68,3 +68,34 @@ test "an announcement after a withdrawal goes to the run that was restored" {
     == [:restart(:warm), :withdrawn, :already_running]
   expect state.inverters.all().values().map(it => it.restarts) == [1, 0]
 }
+
+test "after catching up, a doubt is still confirmed and a false restart still withdrawn" {
+  var state = State {}
+  for trap in [
+    arrival("a", 3_600),
+    Arrival { ..arrival("a", 3_601), ticks: 30_000 },
+    arrival("b", 0),
+    Arrival { ..arrival("b", 3_601), ticks: 0 },
+  ] {
+    expect state.record(trap)
+  }
+
+  state.set_clock_lag(2h)
+  state.catch_up(Moment.from_seconds(3_610) + 2h)
+  for trap in [Arrival { ..arrival("a", 3_661), ticks: 36_000 }, arrival("b", 3_661)] {
+    expect state.record(Arrival { ..trap, at: trap.at + 2h })
+  }
+
+  expect state.clock_lag == 0s
+  expect state.history.all().values().map(it => it.event)
+    == [:already_running, :restart(none), :already_running, :withdrawn]
+}
+
+test "catching up stops at the date, if that has since been set back" {
+  var state = State {}
+  expect state.record(arrival("a", 60))
+  state.set_clock_lag(2h)
+  date = Moment.from_seconds(each(0, 60, 600))
+  state.catch_up(date)
+  expect state.last_arrival() == max(date, Moment.from_seconds(60))
+}

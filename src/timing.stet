@@ -56,6 +56,10 @@ pub data Counter { heard: Moment, ticks: u32 }
 
 pub fn Sighting.counter(self) -> Counter { Counter { heard: @arrived, ticks: @ticks } }
 
+pub fn Counter.later_by(self, gain: Duration) -> Counter {
+  Counter { ..self, heard: @heard + gain }
+}
+
 // How far a trap's timestamp is behind what the counter should read by now. It's negative if the
 // timestamp is ahead. Whole turns of the counter are left out, so a rollover makes no difference.
 pub fn Counter.lag(self, trap: Sighting) -> Duration {

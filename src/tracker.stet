@@ -74,6 +74,23 @@ fn run_of(trap: Sighting) -> Run {
   Run { started: trap.zero(), announcement: trap.start, counter: trap.counter() }
 }
 
+// Moves its runs onto a clock that's this much further on. What the history shows keeps its dates.
+pub fn Tracker.later_by(self, gain: Duration) -> Tracker {
+  claim result.latest == @latest and result.open_doubt() == @open_doubt()
+  claim (result.previous is none) == (@previous is none)
+
+  Tracker {
+    ..self,
+    run: @run.later_by(gain),
+    rival: @rival.map(rival => Rival { ..rival, run: rival.run.later_by(gain) }),
+    previous: @previous?.later_by(gain),
+  }
+}
+
+fn Run.later_by(self, gain: Duration) -> Run {
+  Run { ..self, started: @started + gain, counter: @counter.later_by(gain) }
+}
+
 // ## Judging a trap
 
 pub fn Tracker.judge(self, trap: Sighting) -> Verdict {
