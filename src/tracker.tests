@@ -251,6 +251,18 @@ test "a restart is withdrawn if the counter from before it keeps running" {
   expect story.history == [entry(0s, :restart(:cold)), entry(5m, :withdrawn)]
 }
 
+test "a false restart is withdrawn though the old counter's traps have different delays" {
+  (before, after) = each((5s, 0s), (0s, 5s))
+  story = play([
+    cold(0s, 0s),
+    trap(1m + before, 1m),
+    again(cold(5m, 0s)),
+    trap(10m + after, 10m),
+    trap(11m + after, 11m),
+  ])
+  expect story.history == [entry(0s, :restart(:cold)), entry(5m, :withdrawn)]
+}
+
 test "a late trap from before a real restart doesn't withdraw it" {
   story = play([trap(0s, 5h), cold(10s, 0s), trap(each(10s, 39s, 5m), 5h + 9s), trap(610s, 10m)])
   expect story.history[1..] == [entry(10s, :restart(:cold))]
