@@ -124,6 +124,35 @@ pub proof fn a_real_restart_is_never_withdrawn(
   claim tracker.judge(trap) is not :withdraws_restart
 }
 
+// A false one is. A stale trap passed for a restart, and the run before it, which really began at
+// `began`, is still going, for up to a year. The next ordinary trap from that run withdraws it, if
+// the false start is clear of the real one, and that trap was sent well after it.
+pub proof fn a_false_restart_is_withdrawn(
+  tracker: Tracker,
+  previous: Run,
+  began: Int,
+  newest: Truth,
+  trap: Sighting,
+  truth: Truth,
+) {
+  require tracker.previous == some(previous)
+  require was_delivered(newest, previous.counter.heard, previous.counter.ticks)
+  require was_delivered(truth, trap.arrived, trap.ticks) and trap.start is none
+  require 0 <= began <= newest.sent <= truth.sent <= began + 365 * 86_400 * second
+  require keeps_time(truth.sent - began, truth.counted)
+  require keeps_time(truth.sent - newest.sent, truth.counted - newest.counted)
+
+  spec stale = tracker.run.counter
+  spec false_start = tracker.run.started.micros()
+  spec drift = (truth.sent - began) / 490
+
+  require false_start == stale.heard.micros() - tick * stale.ticks and stale.heard <= trap.arrived
+  require false_start - began >= 61 * second + drift
+  require truth.sent - false_start >= 31 * second + drift
+
+  claim tracker.judge(trap) is :withdraws_restart
+}
+
 // ## A boot loop
 
 // One start of a boot loop, and what happened to its start trap.
