@@ -130,11 +130,12 @@ fn Run.may_be_cut_short_by(self, trap: Sighting) -> Bool {
 }
 
 // A trap that's held up for longer than max_delay can pass for a restart. It's found out when a
-// trap from the earlier counter arrives on time, well after that counter should have stopped.
+// trap from the earlier counter shows that it ran on, well after it should have stopped.
 // Fitting that counter isn't enough, since days of drift let it fit a late trap of this run's too.
 fn Tracker.is_previous_run_alive(self, trap: Sighting) -> Bool {
   @previous is some(previous)
-    and previous.counter.fits(trap, jitter)
+    and previous.counter.fits(trap, max_delay)
+    and previous.counter.heard + previous.counter.advance(trap) > @run.started
     and trap.surely_began_before(@run.started)
     and not @run.counter.fits(trap, max_delay)
     and not @run.may_have_overtaken(trap)

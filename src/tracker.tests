@@ -266,6 +266,10 @@ test "a false restart is withdrawn though the old counter's traps have different
 test "a late trap from before a real restart doesn't withdraw it" {
   story = play([trap(0s, 5h), cold(10s, 0s), trap(each(10s, 39s, 5m), 5h + 9s), trap(610s, 10m)])
   expect story.history[1..] == [entry(10s, :restart(:cold))]
+
+  // After this silence, the allowance for drift lets it fit the old counter.
+  expect play([trap(0s, 5h), cold(10h, 0s), trap(10h + 44s, 15h - 1s)]).history[1]
+    == entry(10h, :restart(:cold))
 }
 
 test "a very late trap doesn't withdraw a restart, though drift has blurred the run before it" {
