@@ -131,6 +131,19 @@ test "a start trap without a reset is doubtful" {
   expect story.history[1..] == [entry(1h, :doubt(:start_without_reset))]
 }
 
+test "a warm start that leaves the timestamp running is doubtful, even as a run's first trap" {
+  doubt: Event = :doubt(:start_without_reset)
+  expect play([warm(0s, 200 * 24h)]).history
+    == [entry(-200 * 24h, :already_running), entry(0s, doubt)]
+  expect play([cold(0s, 0s), warm(24h, 5h)]).history[1..]
+    == [entry(19h, :restart(none)), entry(24h, doubt)]
+}
+
+test "a cold start that's slow to be announced still counts" {
+  expect play([cold(15m, 15m), cold(24h + 15m, 15m)]).history
+    == [entry(0s, :restart(:cold)), entry(24h, :restart(:cold))]
+}
+
 test "a trap that nothing explains is doubtful" {
   expect play([cold(0s, 0s), again(cold(10s, 0s))]).verdicts == [:doubtful(:late_or_restart)]
   expect play([trap(0s, 5h), trap(1s, 1h)]).verdicts == [:doubtful(:fell_back)]
