@@ -60,10 +60,21 @@ pub fn Tracker.open_doubt(self) -> Entry? {
 // time. Then the entries in `added` go at the end.
 pub data Outcome { verdict: Verdict, revised: Event? = none, added: List<Entry> = [] }
 
+// A new warm start whose timestamp is well over 10 minutes leaves a doubt, and announces nothing.
+// The only announced restart that it can add is one that it confirms.
+spec fn doubts_a_warm_start(trap: Sighting, outcome: Outcome, had_rival: Bool) -> Bool {
+  if trap.start is some(:warm) and not trap.is_copy and trap.ticks > 60_100 {
+    outcome.added.any(entry => entry.event is :doubt(:start_without_reset))
+      and outcome.revised is not some(:restart(_))
+      and (had_rival or not outcome.added.any(entry => entry.event is :restart(some(_))))
+  }
+}
+
 // Begins with an inverter's first trap. There's no earlier timestamp to see a reset against, so its
 // start only counts as a restart if it's announced.
 pub fn begin(trap: Sighting) -> (Tracker, Outcome) {
   claim result.1.added.size == 1 and result.1.added[0].at == result.0.latest
+  claim doubts_a_warm_start(trap, result.1, had_rival: false)
 
   event: Event = if trap.start is none { :already_running } else { :restart(trap.start) }
   tracker = Tracker { run: run_of(trap), latest: trap.zero() }
@@ -243,6 +254,8 @@ pub fn Tracker.observe(edit self, trap: Sighting) -> Outcome {
   claim if result.verdict is :doubtful(_) {
     @open_doubt() is not none or result.added.any(entry => entry.event is :doubt(_))
   }
+
+  claim doubts_a_warm_start(trap, result, had_rival: old @rival is not none)
 
   // History never runs backward, for any timestamp and any arrival time.
   claim old @latest <= @latest
