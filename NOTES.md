@@ -16,7 +16,7 @@
 ## Other rules
 - An inverter is known by the agent address in its traps, or by the sender's address if that's 0.0.0.0. One that changes its address starts a new history.
 - The start before an inverter's first trap only counts as a restart if it's announced. Its time supposes that the counter hadn't yet rolled over.
-- Once a run is known, a start trap only announces it if its timestamp is 10 minutes or less.
+- A start trap only announces its run if its timestamp is 10 minutes or less, or it's a cold start and the first that's heard of that run. A warm start with a greater timestamp always leaves a doubt.
 - For 30 s after a restart, a start trap that could be from the run before isn't taken for its announcement.
 - A trap is a copy if one with the same timestamp and contents came from that inverter in the last hour.
 - A restart that would be dated before the previous entry in the history gets that entry's time.

@@ -219,7 +219,7 @@ spec fn is_looping(follower: Tracker, from: Moment, to: Moment) -> Bool {
 // The loop began at `from`, and its last trap arrived at `last`.
 fn boot_again(edit follower: Tracker, trap: Sighting, from: Moment, last: Moment) -> Outcome {
   proved require is_looping(follower, from, last)
-  proved require trap.start is not none and tick * trap.ticks <= 601 * second
+  proved require trap.start is not none and tick * trap.ticks <= 600_600_000
   proved require 0 <= from.micros()
     and trap.arrived.micros() - from.micros() <= 365 * 86_400 * second
   proved require trap.arrived.micros() - tick * trap.ticks - last.micros() >= 3 * second

@@ -89,9 +89,10 @@ spec fn is_step(before: Tracker?, after: Tracker, outcome: Outcome) -> Bool {
   was = before
     else return outcome.revised is none
       and after.previous is none
-      and added.size == 1
+      and 1 <= added.size <= 2
       and is_start(added[0])
-      and added[0].at == after.latest
+      and added[0].at <= added[added.size - 1].at == after.latest
+      and (added.size == 1 or added[1].event is :doubt(_))
 
   was.latest <= after.latest
     and added.size <= 4

@@ -36,6 +36,12 @@ pub fn Sighting.is_announcement(self) -> Bool {
   @start is not none and @uptime() <= announcement_window
 }
 
+// Some devices leave the counter running through a warm start, so such a trap says nothing of how
+// its run began. A cold start always resets it, however long the trap takes to be sent.
+pub fn Sighting.is_warm_without_reset(self) -> Bool {
+  @start is some(:warm) and @uptime() > announcement_window + drift(announcement_window)
+}
+
 // Whether the counter was at zero after this moment, even if the trap was delayed.
 pub fn Sighting.surely_began_after(self, moment: Moment) -> Bool {
   @zero() - moment > max_delay + drift(@uptime())

@@ -73,16 +73,25 @@ spec fn doubts_a_warm_start(trap: Sighting, outcome: Outcome, had_rival: Bool) -
 // Begins with an inverter's first trap. There's no earlier timestamp to see a reset against, so its
 // start only counts as a restart if it's announced.
 pub fn begin(trap: Sighting) -> (Tracker, Outcome) {
-  claim result.1.added.size == 1 and result.1.added[0].at == result.0.latest
+  claim result.1.added.last()?.at == result.0.latest
   claim doubts_a_warm_start(trap, result.1, had_rival: false)
 
-  event: Event = if trap.start is none { :already_running } else { :restart(trap.start) }
-  tracker = Tracker { run: run_of(trap), latest: trap.zero() }
-  (tracker, Outcome { verdict: :first, added: [Entry { at: trap.zero(), event }] })
+  run = run_of(trap)
+  event: Event = if run.announcement is none {
+    :already_running
+  } else {
+    :restart(run.announcement)
+  }
+
+  var tracker = Tracker { run, latest: run.started }, outcome = Outcome { verdict: :first }
+  tracker.add(run.started, event, edit outcome)
+  tracker.doubt_start_without_reset(trap, edit outcome)
+  (tracker, outcome)
 }
 
 fn run_of(trap: Sighting) -> Run {
-  Run { started: trap.zero(), announcement: trap.start, counter: trap.counter() }
+  announcement = if trap.is_warm_without_reset() { none } else { trap.start }
+  Run { started: trap.zero(), announcement, counter: trap.counter() }
 }
 
 // Moves its runs onto a clock that's this much further on. What the history shows keeps its dates.
@@ -294,13 +303,21 @@ pub fn Tracker.observe(edit self, trap: Sighting) -> Outcome {
     :doubtful(:start_without_reset) => {
       @follow(trap, edit outcome)
       @leave_in_doubt(trap.arrived, edit outcome)
-      @add(trap.arrived, :doubt(:start_without_reset), edit outcome)
     }
     :doubtful(doubt) => @suspect(trap, doubt, edit outcome)
     :first | :duplicate | :late => {}
   }
 
+  @doubt_start_without_reset(trap, edit outcome)
   outcome
+}
+
+// A new warm start of that kind leaves this doubt whatever else its timestamp shows.
+fn Tracker.doubt_start_without_reset(edit self, trap: Sighting, edit outcome: Outcome) {
+  if outcome.verdict is :doubtful(:start_without_reset)
+      or (trap.is_warm_without_reset() and not trap.is_copy) {
+    @add(trap.arrived, :doubt(:start_without_reset), edit outcome)
+  }
 }
 
 fn Tracker.restart(edit self, run: Run, edit outcome: Outcome) {
