@@ -250,6 +250,17 @@ test "a start isn't missed after a late trap from a short run has passed for the
   expect story.history[1..] == [entry(20s, :restart(:warm)), entry(35s, :doubt(:late_or_restart))]
 }
 
+test "a delayed trap doesn't hide a restart that comes 45 s after the last" {
+  opening = [cold(10s, 10s), trap(50s, 30s)]
+  story = play(opening[..] + [each(again(cold(55s, 10s)), trap(55s, 10s)), trap(2m, 75s)])
+  expect story.history == [entry(0s, :restart(:cold)), entry(55s, :doubt(:late_or_restart))]
+}
+
+test "a late trap just after a rollover raises no doubt, though its run began long before" {
+  story = play([trap(0s, turn - 1m), trap(90s, turn + 30s), trap(95s, turn + 15s)])
+  expect story.verdicts == [:in_order, :late]
+}
+
 test "a stray trap and a possible quick restart don't share a doubt" {
   quick = entry(10s, :doubt(:late_or_restart))
   expect play([cold(0s, 0s), again(cold(10s, 0s)), trap(40s, 6h)]).history[1..]
