@@ -100,6 +100,39 @@ pub proof fn a_reset_is_a_restart(
   prove counter.lag(trap).micros().abs() > tolerance
 }
 
+// The run is under a year old, its counter isn't days ahead of that, it was last heard of no more
+// than 30 s after `began`, and no doubt is open.
+spec fn is_settled_before(follower: Tracker, began: Int, sent: Int) -> Bool {
+  run = follower.run
+  0 <= run.started.micros() <= run.counter.heard.micros() <= began + 30 * second
+    and sent <= run.started.micros() + 365 * 86_400 * second
+    and tick * run.counter.ticks
+      <= run.counter.heard.micros() - run.started.micros() + 86_400 * second
+    and follower.rival is none
+    and if follower.previous is some(previous) { previous.started <= run.started }
+}
+
+// Sooner than that, a reset still isn't passed over. If the new run began 31 s after the last, its
+// trap gives a restart or a doubt, if it's a start trap or its timestamp fell back. It may be a
+// copy, and it and the last run's newest trap may each have had any delay up to 30 s.
+pub fn a_visible_reset_is_shown(
+  edit follower: Tracker,
+  trap: Sighting,
+  boot: ProofOnly<Boot>,
+) -> Outcome {
+  proved require is_settled_before(follower, boot.began, boot.truth.sent)
+  proved require was_delivered(boot.truth, trap.arrived, trap.ticks)
+  proved require boot.began <= boot.truth.sent
+    and keeps_time(boot.truth.sent - boot.began, boot.truth.counted)
+  proved require boot.began - follower.run.started.micros()
+    >= 31 * second + (boot.truth.sent - boot.began) / 490
+  proved require trap.start is not none or trap.ticks < follower.run.counter.ticks
+
+  claim restarts_and_doubts(result) + open_doubts(follower) > 0
+
+  follower.observe(trap)
+}
+
 // A real restart is never withdrawn. Its run really began at `began`, and the collector dated it by
 // the trap `opening`. Any trap may follow that one: an earlier run's, if it takes no more than 30
 // s, or this run's or a later one's, however long it takes.
