@@ -57,6 +57,11 @@ pub fn Sighting.may_have_begun_after(self, heard: Moment, tolerance: Duration) -
   heard - @zero() <= tolerance + drift(@uptime())
 }
 
+// Whether a counter that started at this moment could have rolled over by the time the trap came.
+pub fn Sighting.may_follow_a_rollover(self, started: Moment) -> Bool {
+  @arrived - started >= counter_period - drift(counter_period) - max_delay
+}
+
 // A running counter, which is known from the newest trap that showed it.
 pub data Counter { heard: Moment, ticks: u32 }
 

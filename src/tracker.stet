@@ -144,9 +144,18 @@ fn Run.is_ended_by_announcement(self, trap: Sighting) -> Bool {
 
 // A trap with an unusual lag may be from a restart that came within seconds of this run's start.
 fn Run.may_be_cut_short_by(self, trap: Sighting) -> Bool {
-  @counter.lag(trap) > 0s
-    and not @counter.fits(trap, jitter)
-    and trap.may_have_begun_after(@counter.heard, jitter)
+  @may_hide_a_reset_in(trap)
+    or (@counter.lag(trap) > 0s
+      and not @counter.fits(trap, jitter)
+      and trap.may_have_begun_after(@counter.heard, jitter))
+}
+
+// If the run's newest trap was delayed, a trap can fit its counter and yet be too late for its
+// start.
+fn Run.may_hide_a_reset_in(self, trap: Sighting) -> Bool {
+  trap.surely_began_after(@started)
+    and trap.may_have_begun_after(@counter.heard, max_delay)
+    and not trap.may_follow_a_rollover(@started)
 }
 
 // A trap that's held up for longer than max_delay can pass for a restart. It's found out when a
