@@ -100,6 +100,13 @@ test "a late trap from before a restart doesn't make the next one look like anot
   expect story.verdicts == [:restart, :late, :in_order]
 }
 
+test "a run whose traps are all overtaken by the next run's leaves one doubt" {
+  late = [cold(1h + 5s, 50s), trap(1h + 6s, 52s)]
+  story = play([trap(0s, 5h), warm(1h + 1s, 1s)] + late + [trap(1h + 1m, 1m)])
+  expect story.history[1] == entry(1h, :restart(:warm))
+  expect story.history[2..].map(it => it.event is :doubt(_)) == [true]
+}
+
 test "the same announcement counts again when it's too late to be a duplicate" {
   story = play([cold(0s, 0s), again(cold(31s, 0s)), cold(24h, 0s)])
   expect story.history.map(it => it.at) == [at(0s), at(31s), at(24h)]
