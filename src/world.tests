@@ -166,10 +166,20 @@ test "each restart that's heard from is counted once, at the right time and as w
   doubts = entries.count(it => it.event is :doubt(:late_or_restart))
   expect doubts <= world.deliveries.count(it => it.delay > 2s and 10ms * it.arrival.ticks < 33s)
 
+  // Runs that were heard from too late to be counted leave a doubt, at the restart that overtook
+  // them.
+  var overtakers = 0, before = 0
+  for opening in openings {
+    if world.deliveries.any(it => before < it.run < opening.run) { overtakers += 1 }
+    before = opening.run
+  }
+
+  expect entries.count(it => it.event is :doubt(_)) == doubts + overtakers
+
   rollovers = entries.count(it => it.event is :rollover)
   expect rollovers == if has_rolled_over { 1 } else { 0 }
   expect entries[0].event is :already_running
-  expect entries.size == 1 + openings.size + doubts + rollovers
+  expect entries.size == 1 + openings.size + doubts + overtakers + rollovers
 }
 
 test "however short the runs are, no restart is invented or withdrawn" (
