@@ -7,6 +7,7 @@ pub table Doubt       | message: Str {
   fell_back           | "its timestamp fell back, to a start from before it was last heard"
   off_pace            | "its timestamp doesn't match the time that has passed"
   start_without_reset | "it sent a start trap, but its timestamp didn't reset"
+  missed_run          | "a late trap shows that it also started before the restart above"
 }
 
 pub type Event =

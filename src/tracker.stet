@@ -19,7 +19,12 @@ pub type Verdict =
   | withdraws_restart
 
 // The time from one start to the next.
-pub data Run { started: Moment, announcement: Start?, counter: Counter }
+pub data Run {
+  started: Moment,
+  announcement: Start?,
+  counter: Counter,
+  follows_a_missed_run: Bool = false,  // The history has a doubt that says so.
+}
 
 // The run that a doubtful trap would be from, if it's taken at its word. Later traps show whether
 // that run's counter or the current one's is really running.
@@ -229,12 +234,23 @@ fn Tracker.judge_stray(self, trap: Sighting) -> Verdict {
     return :doubtful(:late_or_restart)
   }
 
+  if @shows_a_missed_run(trap) { return :doubtful(:missed_run) }
   if trap.is_copy { return :duplicate }
   if trap.surely_began_after(@run.started) {
     return :doubtful(if trap.ticks < @run.counter.ticks { :fell_back } else { :off_pace })
   }
 
   if @run.may_have_overtaken(trap) { :late } else { :doubtful(:off_pace) }
+}
+
+// If this run's first trap hadn't overtaken it, the trap would have been a restart. It's too late
+// to put that in its place in the history.
+fn Tracker.shows_a_missed_run(self, trap: Sighting) -> Bool {
+  @previous is some(previous)
+    and previous.is_reset_by(trap)
+    and trap.zero() < @run.started
+    and @run.may_have_overtaken(trap)
+    and not @run.follows_a_missed_run
 }
 
 // Whether a trap that was sent before this run began could still have been on its way.
@@ -313,6 +329,10 @@ pub fn Tracker.observe(edit self, trap: Sighting) -> Outcome {
       @follow(trap, edit outcome)
       @leave_in_doubt(trap.arrived, edit outcome)
     }
+    :doubtful(:missed_run) => {
+      @run.follows_a_missed_run = true
+      @add(@run.started, :doubt(:missed_run), edit outcome)
+    }
     :doubtful(doubt) => @suspect(trap, doubt, edit outcome)
     :first | :duplicate | :late => {}
   }
@@ -357,7 +377,7 @@ fn Tracker.follow(edit self, trap: Sighting, edit outcome: Outcome) {
 // Returns the run as it is once this trap of its own has arrived.
 fn Run.after(self, trap: Sighting) -> Run {
   Run {
-    started: @started,
+    ..self,
     announcement: if trap.is_announcement() {
       @announcement else trap.start
     } else {

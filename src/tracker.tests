@@ -103,8 +103,7 @@ test "a late trap from before a restart doesn't make the next one look like anot
 test "a run whose traps are all overtaken by the next run's leaves one doubt" {
   late = [cold(1h + 5s, 50s), trap(1h + 6s, 52s)]
   story = play([trap(0s, 5h), warm(1h + 1s, 1s)] + late + [trap(1h + 1m, 1m)])
-  expect story.history[1] == entry(1h, :restart(:warm))
-  expect story.history[2..].map(it => it.event is :doubt(_)) == [true]
+  expect story.history[1..] == [entry(1h, :restart(:warm)), entry(1h, :doubt(:missed_run))]
 }
 
 test "the same announcement counts again when it's too late to be a duplicate" {

@@ -174,7 +174,7 @@ test "each restart that's heard from is counted once, at the right time and as w
     before = opening.run
   }
 
-  expect entries.count(it => it.event is :doubt(_)) == doubts + overtakers
+  expect entries.count(it => it.event is :doubt(:missed_run)) == overtakers
 
   rollovers = entries.count(it => it.event is :rollover)
   expect rollovers == if has_rolled_over { 1 } else { 0 }
