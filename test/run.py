@@ -1,10 +1,13 @@
 #!/usr/bin/env python3
-"""Runs the built collector on real sockets: a full site, the largest traps, garbage and a crash.
+"""Runs the built collector on real sockets: a full site, the largest traps, garbage, a crash
+and a damaged file.
 
 The test runner sets PROGRAM and PORT, and starts this in an empty folder.
 """
 import os
+import pathlib
 import random
+import signal
 import socket
 import subprocess
 import time
@@ -66,9 +69,13 @@ def send_all(datagrams, at_once):
         for datagram in datagrams[at:at + at_once]:
             send(datagram)
             expected += 1
-        deadline = time.monotonic() + 60
-        while handled() < expected:
-            assert time.monotonic() < deadline, "some datagrams were never dealt with"
+        wait_until_handled(expected)
+
+
+def wait_until_handled(expected):
+    deadline = time.monotonic() + 60
+    while handled() < expected:
+        assert time.monotonic() < deadline, "some datagrams were never dealt with"
 
 
 def check_restarts():
@@ -119,6 +126,56 @@ def check_full_site():
     assert "1  there's no room for another inverter" in ask("discarded")
 
 
+def with_text(agent, text):
+    return trap(agent, 6, 0, element(0x30, element(6, b"\x2b\x01") + element(4, text)))
+
+
+def damage_a_saved_trap(server):
+    """Stops the collector, damages a trap in its files, and returns that trap's datagram."""
+    rng = random.Random(162)
+    text = rng.randbytes(500).hex().encode()
+    send_all([with_text("10.0.0.1", text)], 1)
+
+    # More traps push it out of memory. The file may be compressed, so any piece of it will do.
+    def find():
+        for path in pathlib.Path("data").rglob("*.table"):
+            contents = path.read_bytes()
+            for at in range(0, len(text), 20):
+                if (found := contents.find(text[at:at + 20])) >= 0:
+                    return path, found
+
+    for _ in range(100):
+        send_all([with_text("10.0.0.2", rng.randbytes(60_000)) for _ in range(16)], 2)
+        if find():
+            break
+    server.terminate()
+    assert server.wait(30) == 0
+
+    path, at = find()
+    with path.open("r+b") as file:
+        file.seek(at)
+        file.write(b"!")
+    return with_text("10.0.0.1", text)
+
+
+def send_together(server, datagrams):
+    """Has them all waiting at once, so that they're saved as a batch."""
+    expected = handled() + len(datagrams)
+    server.send_signal(signal.SIGSTOP)
+    for datagram in datagrams:
+        send(datagram)
+    server.send_signal(signal.SIGCONT)
+    wait_until_handled(expected)
+
+
+def check_damage(server, bad):
+    # A copy of the damaged trap has to be compared with it, and so can't be saved.
+    before = total("traps")
+    send_together(server, [trap("10.1.20.1", 6, 1), bad, trap("10.1.20.2", 6, 1)])
+    assert total("traps") == before + 2
+    assert ask("discarded") == ["1  saving it failed, as the log explains"]
+
+
 server = start()
 try:
     check_restarts()
@@ -131,6 +188,10 @@ try:
     server.wait()
     server = start()
     assert shown == (ask("inverters"), ask("history", "10.0.0.5"), ask("traps", "10.0.0.5"))
+
+    bad = damage_a_saved_trap(server)
+    server = start()
+    check_damage(server, bad)
 
     server.terminate()
     assert server.wait(30) == 0
