@@ -30,9 +30,9 @@ def number(tag, value):
     return element(tag, value.to_bytes(value.bit_length() // 8 + 1, "big"))
 
 
-def trap(agent, generic, ticks, bindings=b""):
+def trap(agent, generic, ticks, bindings=b"", specific=0):
     fields = (element(6, b"\x2b\x06") + element(0x40, socket.inet_aton(agent)) + number(2, generic)
-              + number(2, 0) + number(0x43, ticks) + element(0x30, bindings))
+              + number(2, specific) + number(0x43, ticks) + element(0x30, bindings))
     return element(0x30, number(2, 0) + element(4, b"public") + element(0xA4, fields))
 
 
@@ -168,12 +168,33 @@ def send_together(server, datagrams):
     wait_until_handled(expected)
 
 
+def specifics(agent):
+    return [int(line.split("(")[1].split(")")[0]) for line in ask("traps", agent)]
+
+
 def check_damage(server, bad):
     # A copy of the damaged trap has to be compared with it, and so can't be saved.
     before = total("traps")
     send_together(server, [trap("10.1.20.1", 6, 1), bad, trap("10.1.20.2", 6, 1)])
     assert total("traps") == before + 2
     assert ask("discarded") == ["1  saving it failed, as the log explains"]
+
+    # Wherever such traps come in a batch, each of the others is saved once, and in order.
+    rng = random.Random(3)
+    expected = specifics("10.1.20.3")
+    failures = 1
+    for size in [1, 2, 5, 20, 140]:
+        batch = []
+        for _ in range(size):
+            if rng.random() < 0.2:
+                batch.append(bad)
+                failures += 1
+            else:
+                batch.append(trap("10.1.20.3", 6, 1, specific=len(expected)))
+                expected.append(len(expected))
+        send_together(server, batch)
+    assert specifics("10.1.20.3") == expected
+    assert ask("discarded") == [f"{failures}  saving it failed, as the log explains"]
 
 
 server = start()
