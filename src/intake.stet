@@ -150,6 +150,13 @@ table start_of(kind: trap.Kind) -> Start? {
 // stops a task whose rows can't be read, so each batch is isolated.
 fn save_batch(arrivals: [Arrival]) {
   refused = tasks.isolated(() => record_all(arrivals)) catch e {
+    // A stop inside the change saved nothing, and may be down to just one of the traps.
+    if e is tasks.StopReport(stop) and stop.in_change and arrivals.size > 1 {
+      for single in arrivals.chunks(1) { save_batch(single) }
+
+      return
+    }
+
     Log.line("{arrivals.size} traps may not have been saved: {e}")
     return Discards.add("saving it failed, as the log explains", arrivals.size)
   }

@@ -347,8 +347,9 @@ test "traps that race each other count one restart, while a technician reads" {
 
 test "whatever fails, what was shown stays, and a restart is counted once" {
   // When the disk keeps failing a read, the store stops that batch's task, which a test takes for a
-  // panic. That can happen to each of the two traps below, and the collector has to carry on.
-  sim.allow_panics(2)
+  // panic. That can happen to the two traps below together and then to each, and the collector has
+  // to carry on.
+  sim.allow_panics(3)
   with_collector(() => {
     send(cold_start(0))
     shown = request("history 10.0.0.7").trim_suffix("end\n")
