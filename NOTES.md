@@ -2,8 +2,12 @@
 
 ## Open questions
 - **Does a warm start that leaves the timestamp running count as a restart?** The spec says that the timestamp counts from the last initialization, but some devices don't reset it on a warm start. For now it's shown as doubtful, and isn't counted.
-- **Should a second restart within 30 s be counted on timing alone?** A late trap followed by a steady delay looks just the same. So rules 2 and 3 can't both be met there, and rule 5 decides: it's shown as doubtful, and isn't counted, unless it sends a start trap that isn't a copy and whose timestamp hasn't gone up.
-- **Should traps be checked against a community?** The spec doesn't name one, so every community is accepted.
+- **Should a second restart within 30 s be counted on timing alone?** A late trap followed by a steady delay looks just the same. So rules 2 and 3 can't both be met there, and rule 5 decides: it's shown as doubtful, and isn't counted, unless it sends a start trap that isn't a copy and whose timestamp hasn't gone up. That exception counts one start twice if an inverter sends two different start traps for it, and the first comes over 2 s after the second.
+- **Can a copy of a trap come more than 30 s late at this site?** A late copy of a start trap can't be told from a restart. One is withdrawn later, but two in a row both stay counted, against rule 3. Doubting every copy would instead leave a real boot loop uncounted.
+- **Can the machine's date be set forward while the collector is stopped?** That looks like time passing, so an inverter that had been up for less than the difference gets a false restart, against rule 3. The alternative is to doubt every unannounced restart that spans a stop of the collector.
+- **Does every inverter put an address of its own in its traps, and a running timestamp?** Two that give the same address share one history, which fills with false entries. They could be told apart by their senders, but not behind a gateway. One whose timestamp is always 0 gets a restart for each trap that's over 30 s after the last.
+- **Is everyone on the site's network, and on the collector's machine, trusted?** The spec names no community, so every one is accepted. A sender can forge restarts, use up the 10,000 places for good, or fill the disk: an inverter's traps can take 260 MB, and its history has no limit. Any local user can read the history.
+- **Should the collector carry on past a damaged file?** Once an inverter's oldest kept trap can't be read, it can't be pushed out, so that inverter's new traps are discarded and logged until the data is restored.
 
 ## What must always hold
 1. No packet crashes the collector or makes it read past the packet's end, whatever its lengths claim.
@@ -19,11 +23,12 @@
 - A start trap only announces its run if its timestamp is 10 minutes or less, or it's a cold start and the first that's heard of that run. A warm start with a greater timestamp always leaves a doubt.
 - For 30 s after a restart, a start trap that could be from the run before isn't taken for its announcement.
 - A trap is a copy if one with the same timestamp and contents came from that inverter in the last hour.
+- Runs that were overtaken by one restart share one doubt, which has that restart's time.
 - A restart that would be dated before the previous entry in the history gets that entry's time.
 - The collector reads the machine's date when it starts, and keeps its own time from then on. It never starts earlier than the last saved trap, and logs it if the two clocks come to differ by over 30 s. So set the clock before starting it, and don't suspend the machine.
 - If the date is set forward while the collector runs, it takes that up at its next start, and counts no restart for it. Each inverter's "up since" and "last heard" move forward too, but its history keeps its dates. The collector notices the change at the next trap, within 10 s, or when it's stopped, and won't start if it can't save the move.
 - If the date is set forward while the collector is stopped, an inverter that had been up for less than that difference seems to have restarted. If it's set back, the next start loses that time, which can look like a jump of the counter or hide a restart.
 - History is kept for good, for up to 10,000 inverters. After that, traps from new addresses are discarded. Each inverter's latest 1,000 traps are kept.
-- A trap is discarded if it can't be saved, or if 4,096 datagrams or 2 MiB are already waiting to be. The counts of discards start again with the collector.
+- A trap is discarded if it can't be saved, with no second try after a failed write, or if 4,096 datagrams or 2 MiB are already waiting to be. The counts of discards start again with the collector.
 - The community is never saved or shown, and nothing is ever sent to an inverter.
 - A datagram with an indefinite length, a constructed value or bytes after its end is discarded. A value of an unknown type is kept in hex, and an unsigned number may lack its leading zero byte.

@@ -12,7 +12,7 @@ import ./tracker { Outcome, Tracker, Verdict }
 // one that arrived this recently.
 const copy_window = 1h
 
-// These quotas keep a flood of forged traps within bounds.
+// These quotas limit what a flood of forged traps can add, though not to the history.
 pub data Quotas { inverters: Size = 10_000, traps_per_inverter: Size = 1_000 }
 
 // A decoded trap, and the address of the inverter that it's from.
