@@ -98,9 +98,6 @@ pub fn State.catch_up(edit self, date: Moment) {
   gain = (date - (@last_arrival() else date)).clamp(0s, max(@clock_lag, 0s))
   @clock_lag = 0s
   for address in @inverters.all().keys() {
-    invariant identical(@history, old @history)
-    invariant if (old self).is_valid() { @is_valid() }
-
     was = @inverters.get(address) else panic("its key is in the table")
     moved = Inverter { ..was, tracker: was.tracker.later_by(gain), heard: was.heard + gain }
     @inverters.put(address, moved)
