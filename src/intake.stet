@@ -149,6 +149,8 @@ table start_of(kind: trap.Kind) -> Start? {
 // A batch that can't be saved is dropped, just as the network might have dropped it. The store
 // stops a task whose rows can't be read, so each batch is isolated.
 fn save_batch(arrivals: [Arrival]) {
+  decreases arrivals.size
+
   refused = tasks.isolated(() => record_all(arrivals)) catch e {
     // A stop inside the change saved nothing, and may be down to just one of the traps.
     if e is tasks.StopReport(stop) and stop.in_change and arrivals.size > 1 {
