@@ -145,6 +145,105 @@ test "a replayed announcement stops counting at the next real trap" {
   })
 }
 
+// Sends a trap this many seconds after 09:00, with a timestamp in seconds.
+fn send_at(seconds: Int, timestamp: Int, packet: fn(Int) -> List<u8>) {
+  wait(Moment.from_seconds(1_803_891_600 + seconds) + 200ms - Clock.now(), jumps: 2)
+  send(packet(100 * timestamp))
+}
+
+fn link_up(ticks: Int) -> List<u8> { Packet { generic: 3, ticks }.bytes() }
+
+const withdrawn = "a stale trap looked like a restart, but the old timestamp ran on (not counted)"
+
+test "copies of a start trap count until the timestamp shows that it ran through them" {
+  with_collector(() => {
+    for seconds in [1, 36, 71] { send_at(seconds, 1, cold_start) }
+
+    expect request("inverters").contains("restarts 3  doubts 0")
+    for seconds in [120, 180] {
+      send_at(seconds, seconds, status)
+      expect request("history 10.0.0.7") == """
+        2027-03-01T09:00:00Z  restart 1: cold start
+        2027-03-01T09:00:35Z  {withdrawn}
+        2027-03-01T09:01:10Z  {withdrawn}
+        end
+
+        """
+      expect request("inverters").contains("up since 2027-03-01T09:00:00Z")
+      expect request("inverters").contains("restarts 1  doubts 0")
+    }
+  })
+}
+
+test "a real boot loop stays counted, though its start traps are the same" {
+  with_collector(() => {
+    for seconds in [1, 36, 71] { send_at(seconds, 1, cold_start) }
+
+    send_at(120, 50, status)
+    send_at(180, 110, status)
+    expect request("history 10.0.0.7") == """
+      2027-03-01T09:00:00Z  restart 1: cold start
+      2027-03-01T09:00:35Z  restart 2: cold start
+      2027-03-01T09:01:10Z  restart 3: cold start
+      end
+
+      """
+  })
+}
+
+test "the run that kept going needn't be the first, and later restarts are numbered on from it" {
+  with_collector(() => {
+    for seconds in [1, 101, 201, 301] { send_at(seconds, 1, cold_start) }
+
+    send_at(400, 300, status)
+    send_at(602, 2, cold_start)
+    expect request("history 10.0.0.7") == """
+      2027-03-01T09:00:00Z  restart 1: cold start
+      2027-03-01T09:01:40Z  restart 2: cold start
+      2027-03-01T09:03:20Z  {withdrawn}
+      2027-03-01T09:05:00Z  {withdrawn}
+      2027-03-01T09:10:00Z  restart 3: cold start
+      end
+
+      """
+  })
+}
+
+test "copies of an ordinary trap are withdrawn too, after a crash or a stop" {
+  is_crash = each(true, false)
+  with_collector(() => {
+    send_at(1, 1, cold_start)
+    for seconds in [2, 62, 122] { send_at(seconds, 2, link_up) }
+
+    wait(28s)
+    if is_crash { kill() } else { send_sigterm() }
+    start([])
+    send_at(200, 200, status)
+    expect request("history 10.0.0.7") == """
+      2027-03-01T09:00:00Z  restart 1: cold start
+      2027-03-01T09:01:00Z  {withdrawn}
+      2027-03-01T09:02:00Z  {withdrawn}
+      end
+
+      """
+  })
+}
+
+test "ten copies in a row are all withdrawn" {
+  with_collector(() => {
+    for minutes in 0..=10 { send_at(60 * minutes + 1, 1, cold_start) }
+
+    send_at(900, 900, status)
+    var expected = "2027-03-01T09:00:00Z  restart 1: cold start\n"
+    for minutes in 1..=10 {
+      expected.add("2027-03-01T09:{minutes.zero_pad(2)}:00Z  {withdrawn}\n")
+    }
+
+    expect request("history 10.0.0.7") == "{expected}end\n"
+    expect request("inverters").contains("restarts 1  doubts 0")
+  })
+}
+
 test "setting the machine's clock doesn't make a restart, or hide one" {
   with_collector(() => {
     since = checkpoint()
