@@ -226,3 +226,87 @@ test "on a calm network, every start that's announced is counted or doubted" (
     expect entries.any(it => world.runs[run].began - 100ms <= it.at <= sent + 2100ms)
   }
 }
+
+// ## Copies that come too late
+
+type Pause = seconds(Count) | minutes(Count) | two_hours
+
+// After a pause, a gateway sends one of the current run's traps again.
+data Repeat { pause: Pause, choice: Count }
+
+// README.md gives this bound.
+type Repeats = List<Repeat> where it.size <= 32
+type FewSteps = List<Step> where it.size <= 8
+
+// The inverter goes about its business, then copies come, and then it sends a new trap.
+data Spell { steps: FewSteps, repeats: Repeats, delay: Delay }
+
+type Spells = List<Spell> where it.size <= 4
+
+fn Pause.length(self) -> Duration {
+  match self {
+    :seconds(count) => 1s * count
+    :minutes(count) => 1m * count
+    :two_hours => 2h
+  }
+}
+
+// Returns the trap that shows that the run has kept going.
+fn World.live_through(edit self, spell: Spell) -> Arrival {
+  for step in spell.steps { @take_step(step) }
+
+  @send(none, :delivered(0))
+  originals = @deliveries.filter(it => it.run == @runs.size - 1)
+
+  // A copy that came any sooner could be from a restart, for all that a later timestamp can show.
+  pauses = spell.repeats.sum(it => it.pause.length().seconds())
+  age = min(@uptime(@runs.size - 1, @now), 30 * 24h)
+  @now += 100s + (age + 1s * pauses) / 490
+  for repeat in spell.repeats {
+    @now += repeat.pause.length()
+    original = originals[repeat.choice % originals.size]
+    sent = original.arrival.at - original.delay
+    arrival = Arrival { ..original.arrival, at: @now }
+    @deliveries.push(Delivery { arrival, run: original.run, delay: @now - sent })
+  }
+
+  @now += 5m
+  @send(none, :delivered(spell.delay))
+  @deliveries[@deliveries.size - 1].arrival
+}
+
+fn restart_times(state: State) -> List<Moment> {
+  shown(state).filter(it => it.event is :restart(_)).map(it => it.at)
+}
+
+test "once a timestamp has run through copies, just the real restarts are counted" (
+  spells: Spells,
+  drift: Drift,
+  trouble: Trouble,
+) {
+  opening: Step = :restart(:cold, 1, :delivered(0))
+  var world = live([opening], drift, trouble, hours_to_rollover: 60, shortest_run: 90s)
+  var witnesses = List<Arrival>()
+  for spell in spells { witnesses.push(world.live_through(spell)) }
+
+  // A real restart is in the history from when its run is first heard.
+  var state = State(), real_restarts = List<Moment>(), before = List<Entry>()
+  var newest = 0, up_since = Moment.epoch()
+  for delivery in world.arrivals() {
+    expect state.record(delivery.arrival)
+    if delivery.run > newest {
+      newest = delivery.run
+      up_since = delivery.arrival.at - 10ms * delivery.arrival.ticks
+      real_restarts.push(restart_times(state).last() else panic("a restart was missed"))
+    }
+
+    if not witnesses.has(delivery.arrival) { continue }
+    expect restart_times(state) == real_restarts
+    expect state.inverters.get("a")?.tracker.run.started == up_since
+
+    // Every entry is still in its place.
+    saved = state.history.all().values()
+    expect saved[..before.size].map(it => it.at) == before.map(it => it.at)
+    before = saved
+  }
+}
