@@ -3,7 +3,6 @@
 ## Open questions
 - **Does a warm start that leaves the timestamp running count as a restart?** The spec says that the timestamp counts from the last initialization, but some devices don't reset it on a warm start. For now it's shown as doubtful, and isn't counted.
 - **Should a second restart within 30 s be counted on timing alone?** A late trap followed by a steady delay looks just the same. So rules 2 and 3 can't both be met there, and rule 5 decides: it's shown as doubtful, and isn't counted, unless it sends a start trap that isn't a copy and whose timestamp hasn't gone up. That exception counts one start twice if an inverter sends two different start traps for it, and the first comes over 2 s after the second.
-- **Can a copy of a trap come more than 30 s late at this site?** A late copy of a start trap can't be told from a restart. One is withdrawn later, but two in a row both stay counted, against rule 3. Doubting every copy would instead leave a real boot loop uncounted.
 - **Can the machine's date be set forward while the collector is stopped?** That looks like time passing, so an inverter that had been up for less than the difference gets a false restart, against rule 3. The alternative is to doubt every unannounced restart that spans a stop of the collector.
 - **Does every inverter put an address of its own in its traps, and a running timestamp?** Two that give the same address share one history, which fills with false entries. They could be told apart by their senders, but not behind a gateway. One whose timestamp is always 0 gets a restart for each trap that's over 30 s after the last.
 - **Is everyone on the site's network, and on the collector's machine, trusted?** The spec names no community, so every one is accepted. A sender can forge restarts, use up the 10,000 places for good, or fill the disk: an inverter's traps can take 260 MB, and its history has no limit. Any local user can read the history.
@@ -16,13 +15,18 @@
 4. An inverter's history never runs backward, whatever its timestamps or the collector's clock do.
 5. When a trap leaves it unclear whether an inverter restarted, the collector says so.
 6. What I've seen in the history is still there after the collector crashes or is restarted.
+7. Once an inverter's timestamp shows that it kept running, copies of its traps from that run leave no restart counted, up to 32 in a row.
+8. A restart that really happened is never withdrawn because of a trap that's within the tolerances.
+9. No entry of a history is removed or redated, and the counts always agree with it.
 
 ## Other rules
 - An inverter is known by the agent address in its traps, or by the sender's address if that's 0.0.0.0. One that changes its address starts a new history.
 - The start before an inverter's first trap only counts as a restart if it's announced. Its time supposes that the counter hadn't yet rolled over.
 - A start trap only announces its run if its timestamp is 10 minutes or less, or it's a cold start and the first that's heard of that run. A warm start with a greater timestamp always leaves a doubt.
 - For 30 s after a restart, a start trap that could be from the run before isn't taken for its announcement.
-- A trap is a copy if one with the same timestamp and contents came from that inverter in the last hour.
+- A trap is a copy if one with the same timestamp and contents came from that inverter in the last hour. One that matches an older kept trap isn't a copy, but doesn't bear out a restart either.
+- A late trap whose original never came can't be told from a copy, so its restart is withdrawn in the same way.
+- A restart that a build from before rule 7 saved is taken as borne out.
 - Runs that were overtaken by one restart share one doubt, which has that restart's time.
 - A restart that would be dated before the previous entry in the history gets that entry's time.
 - The collector reads the machine's date when it starts, and keeps its own time from then on. It never starts earlier than the last saved trap, and logs it if the two clocks come to differ by over 30 s. So set the clock before starting it, and don't suspend the machine.

@@ -1,6 +1,6 @@
 // What the tracker's verdicts mean in the real world. These proofs describe an inverter and a
-// network from scratch, with their own numbers, and call nothing of the code's but `judge`, `begin`
-// and `observe`. All times are in microseconds.
+// network from scratch, with their own numbers, and call nothing of the code's but `judge`,
+// `begin`, `observe` and `run_at`. All times are in microseconds.
 import ./timing { Sighting }
 import ./tracker { Outcome, Run, Tracker }
 
@@ -11,6 +11,9 @@ const turn = tick * (1 << 32)
 // What really happened to a trap: when it was sent, and the time that its counter had run up by
 // then, before rounding and rollover.
 pub spec data Truth { sent: Int, counted: Int }
+
+// When a run really began, and what happened to one of its traps.
+pub spec data Boot { began: Int, truth: Truth }
 
 // The trap shows that count, and was sent and arrived some time between 1970 and 3000.
 spec fn came_at_last(truth: Truth, arrived: Moment, ticks: u32) -> Bool {
@@ -109,7 +112,7 @@ spec fn is_settled_before(follower: Tracker, began: Int, sent: Int) -> Bool {
     and tick * run.counter.ticks
       <= run.counter.heard.micros() - run.started.micros() + 86_400 * second
     and follower.rival is none
-    and if follower.previous is some(previous) { previous.started <= run.started }
+    and if follower.earlier.first() is some(previous) { previous.started <= run.started }
 }
 
 // Sooner than that, a reset still isn't passed over. If the new run began 31 s after the last, its
@@ -133,63 +136,77 @@ pub fn a_visible_reset_is_shown(
   follower.observe(trap)
 }
 
-// A real restart is never withdrawn. Its run really began at `began`, and the collector dated it by
-// the trap `opening`. Any trap may follow that one: an earlier run's, if it takes no more than 30
-// s, or this run's or a later one's, however long it takes.
-pub proof fn a_real_restart_is_never_withdrawn(
-  tracker: Tracker,
-  began: Int,
-  opening: Sighting,
-  first: Truth,
+// A real restart is never withdrawn, however many starts `back` it is. Its run really began at
+// `opening.began`, and the collector dated it by the trap `first`. Any trap may follow that one: an
+// earlier run's, if it takes no more than 30 s, or this run's or a later one's, however long it
+// takes.
+pub fn a_real_restart_is_never_withdrawn(
+  edit follower: Tracker,
+  back: Size,
+  first: Sighting,
+  opening: ProofOnly<Boot>,
   trap: Sighting,
-  truth: Truth,
-) {
-  require was_delivered(first, opening.arrived, opening.ticks)
-  require 0 <= began <= first.sent
-  require keeps_time(first.sent - began, first.counted) and first.counted < turn
-  require tracker.run.started.micros() == opening.arrived.micros() - tick * opening.ticks
-  require came_at_last(truth, trap.arrived, trap.ticks) and opening.arrived <= trap.arrived
+  truth: ProofOnly<Truth>,
+) -> Outcome {
+  proved require back <= follower.earlier.size
+  proved require was_delivered(opening.truth, first.arrived, first.ticks)
+  proved require 0 <= opening.began <= opening.truth.sent and opening.truth.counted < turn
+  proved require keeps_time(opening.truth.sent - opening.began, opening.truth.counted)
+  proved require follower.run_at(back).started.micros()
+    == first.arrived.micros() - tick * first.ticks
+  proved require came_at_last(truth, trap.arrived, trap.ticks) and first.arrived <= trap.arrived
 
   // This run's counter is at most 0.1% fast, and a later run's has counted even less.
-  require (truth.sent <= began and was_delivered(truth, trap.arrived, trap.ticks))
-    or 1_000 * (truth.counted - first.counted) <= 1_001 * max(truth.sent - first.sent, 0)
+  proved require (truth.sent <= opening.began and was_delivered(truth, trap.arrived, trap.ticks))
+    or 1_000 * (truth.counted - opening.truth.counted)
+      <= 1_001 * max(truth.sent - opening.truth.sent, 0)
 
-  claim tracker.judge(trap) is not :withdraws_restart
+  claim not result.withdraws(back)
+
+  follower.observe(trap)
 }
 
-// A false one is. A stale trap passed for a restart, and the run before it, which really began at
-// `began`, is still going, for up to a year. The next ordinary trap from that run withdraws it, if
-// the false start is clear of the real one, and that trap was sent well after it.
-pub proof fn a_false_restart_is_withdrawn(
-  tracker: Tracker,
-  previous: Run,
-  began: Int,
-  newest: Truth,
+// The run hasn't been borne out, or is known from nothing but the trap that it was dated by.
+spec fn rests_on_stale_traps(run: Run) -> Bool {
+  run.may_be_stale or run.started.micros() == run.counter.heard.micros() - tick * run.counter.ticks
+}
+
+// A false one is, wherever it comes in a series. Stale traps passed for a restart, `back` starts
+// ago. The run that's `real` starts ago began at `newest.began`, and is still going, for up to a
+// year. Its next ordinary trap withdraws that restart, if the false start is clear of the real one,
+// and that trap was sent well after it.
+pub fn a_false_restart_is_withdrawn(
+  edit follower: Tracker,
+  back: Size,
+  real: Size,
+  newest: ProofOnly<Boot>,
   trap: Sighting,
-  truth: Truth,
-) {
-  require tracker.previous == some(previous)
-  require was_delivered(newest, previous.counter.heard, previous.counter.ticks)
-  require was_delivered(truth, trap.arrived, trap.ticks) and trap.start is none
-  require 0 <= began <= newest.sent <= truth.sent <= began + 365 * 86_400 * second
-  require keeps_time(truth.sent - began, truth.counted)
-  require keeps_time(truth.sent - newest.sent, truth.counted - newest.counted)
+  truth: ProofOnly<Truth>,
+) -> Outcome {
+  proved require back < real <= follower.earlier.size
 
-  spec stale = tracker.run.counter
-  spec false_start = tracker.run.started.micros()
-  spec drift = (truth.sent - began) / 490
+  spec counter = old follower.run_at(real).counter
+  spec false_run = old follower.run_at(back)
+  spec drift = (truth.sent - newest.began) / 490
 
-  require false_start == stale.heard.micros() - tick * stale.ticks and stale.heard <= trap.arrived
-  require false_start - began >= 61 * second + drift
-  require truth.sent - false_start >= 31 * second + drift
+  proved require was_delivered(newest.truth, counter.heard, counter.ticks)
+  proved require was_delivered(truth, trap.arrived, trap.ticks) and trap.start is none
+  proved require 0 <= newest.began <= newest.truth.sent <= truth.sent
+    and truth.sent <= newest.began + 365 * 86_400 * second
+  proved require keeps_time(truth.sent - newest.began, truth.counted)
+  proved require keeps_time(truth.sent - newest.truth.sent, truth.counted - newest.truth.counted)
 
-  claim tracker.judge(trap) is :withdraws_restart
+  proved require rests_on_stale_traps(false_run) and false_run.counter.heard <= trap.arrived
+  proved require false_run.started <= follower.run.started
+  proved require false_run.started.micros() - newest.began >= 61 * second + drift
+  proved require truth.sent - false_run.started.micros() >= 31 * second + drift
+
+  claim result.withdraws(back)
+
+  follower.observe(trap)
 }
 
 // ## A boot loop
-
-// One start of a boot loop, and what happened to its start trap.
-pub spec data Boot { began: Int, truth: Truth }
 
 // The start trap was sent within 10 minutes, and took no more than 2 s. It may be a copy.
 spec fn announces(trap: Sighting, boot: Boot) -> Bool {

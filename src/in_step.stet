@@ -17,14 +17,16 @@ spec fn entry_or_filler(history: History, address: Str, number: Int) -> Entry {
 
 spec fn is_start(entry: Entry) -> Bool { entry.event is :restart(_) | :already_running }
 
-// Only the latest start changes, and it keeps its time.
-spec fn revised(entries: [Entry], event: Event) -> [Entry] {
-  number = entries.find_last_where(it => is_start(it)) else return entries
-  entries.with_item_at(number, Entry { at: entries[number].at, event })
+// Only the latest starts change, one for each item from the last back, and they keep their times.
+spec fn revised(entries: [Entry], events: [Event?]) -> [Entry] {
+  if entries.is_empty() or events.is_empty() { return entries }
+  (rest, last) = (entries[..entries.size - 1], entries[entries.size - 1])
+  if not is_start(last) { return revised(rest, events) + [last] }
+  revised(rest, events[1..]) + [Entry { at: last.at, event: events[0] else last.event }]
 }
 
 spec fn applied(entries: [Entry], outcome: Outcome) -> [Entry] {
-  (if outcome.revised is some(event) { revised(entries, event) } else { entries }) + outcome.added
+  revised(entries, outcome.revised) + outcome.added
 }
 
 spec fn others_are_alone(before: History, after: History, address: Str) -> Bool {
@@ -47,7 +49,7 @@ spec fn counts_match(history: History, address: Str, inverter: Inverter) -> Bool
 
 // The history is in order, and has a start for each run that the tracker may go back to.
 spec fn follows(follower: Tracker, entries: [Entry]) -> Bool {
-  entries.count(it => is_start(it)) >= (if follower.previous is none { 1 } else { 2 })
+  entries.count(it => is_start(it)) > follower.earlier.size
     and (every entry in entries { entry.at <= follower.latest })
     and every i in 1..entries.size {
       entries[i - 1].at <= entries[i].at and entries[i].event is not :already_running
@@ -71,12 +73,13 @@ spec fn State.is_valid(self) -> Bool {
 }
 
 // The inverter's tracker has seen the trap, and its history has had the outcome applied to it.
-spec fn has_recorded(before: State, after: State, arrival: Arrival, is_copy: Bool) -> Bool {
+spec fn has_recorded(before: State, after: State, arrival: Arrival, seen: Sighting) -> Bool {
   Arrival { inverter: address, at, ticks, start, .. } = arrival
   was = before.inverters.row(address)
   now = after.inverters.row(address) else return false
-  (observed, outcome) = observe(was, Sighting { arrived: at, ticks, start, is_copy })
-  now.tracker == observed.tracker
+  (observed, outcome) = observe(was, seen)
+  (seen.arrived, seen.ticks, seen.start) == (at, ticks, start)
+    and now.tracker == observed.tracker
     and log(after.history, address, now.entries)
       == applied(log(before.history, address, was?.entries else 0), outcome)
 }
@@ -87,8 +90,8 @@ pub proof fn a_new_state_is_valid() { claim State.new().is_valid() }
 spec fn is_step(before: Tracker?, after: Tracker, outcome: Outcome) -> Bool {
   added = outcome.added
   was = before
-    else return outcome.revised is none
-      and after.previous is none
+    else return outcome.revised.is_empty()
+      and after.earlier.is_empty()
       and 1 <= added.size <= 2
       and is_start(added[0])
       and added[0].at <= added[added.size - 1].at == after.latest
@@ -100,14 +103,10 @@ spec fn is_step(before: Tracker?, after: Tracker, outcome: Outcome) -> Bool {
       was.latest <= entry.at <= after.latest and entry.event is not :already_running
     })
     and (every i in 1..added.size { added[i - 1].at <= added[i].at })
-    and (after.previous is none
-      or was.previous is not none
-      or added.count(it => it.event is :restart(_)) > 0)
-    and match outcome.revised {
-      none | some(:restart(_)) => true
-      some(:withdrawn) => was.previous is not none and after.previous is none
-      else => false
-    }
+    and (every event in outcome.revised { event is none | some(:withdrawn) | some(:restart(_)) })
+    and outcome.revised.size <= max(was.earlier.size, 1)
+    and after.earlier.size + outcome.revised.count(event => event is some(:withdrawn))
+      <= was.earlier.size + added.count(it => it.event is :restart(_))
 }
 
 proof fn still_follows(before: Tracker, after: Tracker, outcome: Outcome, entries: [Entry]) {

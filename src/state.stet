@@ -117,15 +117,15 @@ pub inline fn State.record(edit self, arrival: Arrival, quotas: Quotas = Quotas 
 
   // The history gets just what the tracker decided, and no other inverter's is touched.
   claim if result and (old self).is_valid() {
-    any is_copy: Bool { has_recorded(old self, self, arrival, is_copy) }
+    any seen: Sighting { has_recorded(old self, self, arrival, seen) }
   }
 
   claim others_are_alone(old @history, @history, arrival.inverter)
 
-  Arrival { inverter: address, at, ticks, start, summary } = arrival
+  Arrival { inverter: address, at, ticks, summary, .. } = arrival
   if not @inverters.has(address) and @inverters.size() >= quotas.inverters { return false }
 
-  sighting = Sighting { arrived: at, ticks, start, is_copy: @has_original_of(arrival) }
+  sighting = @sighting_of(arrival)
   (observed, outcome) = observe(@inverters.get(address), sighting)
   var inverter = observed
   write(edit @history, address, edit inverter, outcome)
@@ -137,12 +137,13 @@ pub inline fn State.record(edit self, arrival: Arrival, quotas: Quotas = Quotas 
   }
 
   inverter.traps += 1
+  spec follower = inverter.tracker
   @inverters.put(address, inverter)
 
   // This inverter is in step, and so is every other.
   prove if (old self).is_valid() { @is_in_step(address) } by {
     if (old @inverters).row(address) is some(was) {
-      still_follows(was.tracker, inverter.tracker, outcome, log(old @history, address, was.entries))
+      still_follows(was.tracker, follower, outcome, log(old @history, address, was.entries))
     }
   }
 
@@ -155,10 +156,19 @@ pub inline fn State.record(edit self, arrival: Arrival, quotas: Quotas = Quotas 
   true
 }
 
-fn State.has_original_of(self, arrival: Arrival) -> Bool {
-  key = (arrival.inverter, digest(arrival.ticks, arrival.summary))
+// Compares a trap with the ones that are kept from its inverter.
+fn State.sighting_of(self, arrival: Arrival) -> Sighting {
+  Arrival { inverter: address, at, ticks, start, summary } = arrival
+  key = (address, digest(ticks, summary))
   latest = @traps.all_with_key(it => it.contents, key).reversed().limit(1).values()
-  latest.any(trap => arrival.at - trap.arrived <= copy_window)
+  is_copy = latest.any(trap => at - trap.arrived <= copy_window)
+  Sighting {
+    arrived: at,
+    ticks,
+    start,
+    is_copy,
+    is_old_copy: not is_copy and not latest.is_empty(),
+  }
 }
 
 fn observe(take known: Inverter?, sighting: Sighting) -> (Inverter, Outcome) {
@@ -185,36 +195,41 @@ inline fn write(edit history: History, address: Str, edit inverter: Inverter, ou
 
   claim others_are_alone(old history, history, address)
 
-  if outcome.revised is some(event) { revise_start(edit history, address, edit inverter, event) }
+  revise_starts(edit history, address, edit inverter, outcome.revised)
   append(edit history, address, edit inverter, outcome.added)
 }
 
-// Replaces the event that began the inverter's current run.
-inline fn revise_start(edit history: History, address: Str, edit inverter: Inverter, event: Event) {
+// Goes back through the inverter's starts, one for each item, and replaces those that get an event.
+inline fn revise_starts(
+  edit history: History,
+  address: Str,
+  edit inverter: Inverter,
+  events: [Event?],
+) {
   spec before = old log(history, address, inverter.entries)
   spec was_counted = old counts_match(history, address, inverter)
   claim if was_counted {
     counts_match(history, address, inverter)
-      and log(history, address, inverter.entries) == revised(before, event)
+      and log(history, address, inverter.entries) == revised(before, events)
   }
 
   claim others_are_alone(old history, history, address)
 
-  for number in reverse 0..inverter.entries {
-    invariant every later in number..inverter.entries { not is_start(before[later]) }
-
+  var number = inverter.entries, done = 0
+  while done < events.size {
+    if number == 0 { panic("every run's start is in the history") }
+    number -= 1
     entry = history.get((address, number)) else panic("history is never removed")
     if entry.event is not :restart(_) | :already_running { continue }
 
-    inverter.tally(entry.event, -1)
-    inverter.tally(event, 1)
-    history.put((address, number), Entry { ..entry, event })
-    prove log(history, address, inverter.entries)
-      == before.with_item_at(number, Entry { ..entry, event })
-    return
-  }
+    if events[done] is some(event) {
+      inverter.tally(entry.event, -1)
+      inverter.tally(event, 1)
+      history.put((address, number), Entry { ..entry, event })
+    }
 
-  panic("every run's start is in the history")
+    done += 1
+  }
 }
 
 inline fn append(edit history: History, address: Str, edit inverter: Inverter, entries: [Entry]) {

@@ -21,15 +21,33 @@ test "known inverters are still heard when there's no room for new ones" {
   expect state.traps.all().keys() == [("a", 0), ("a", 1)]
 }
 
+fn copy_flags(state: State, trap: Arrival) -> (Bool, Bool) {
+  sighting = state.sighting_of(trap)
+  (sighting.is_copy, sighting.is_old_copy)
+}
+
 test "a copy has the same inverter and contents, and comes within an hour" {
   var state = State {}
   original = arrival("a", 5)
   expect state.record(original)
-  expect state.has_original_of(Arrival { ..original, at: original.at + 1h })
-  expect not state.has_original_of(Arrival { ..original, at: original.at + 1h + 1s })
-  expect not state.has_original_of(Arrival { ..original, inverter: "b" })
-  expect not state.has_original_of(Arrival { ..original, ticks: 501 })
-  expect not state.has_original_of(Arrival { ..original, summary: "other" })
+  expect copy_flags(state, Arrival { ..original, at: original.at + 1h }) == (true, false)
+  expect copy_flags(state, Arrival { ..original, at: original.at + 1h + 1s }) == (false, true)
+  expect copy_flags(state, Arrival { ..original, inverter: "b" }) == (false, false)
+  expect copy_flags(state, Arrival { ..original, ticks: 501 }) == (false, false)
+  expect copy_flags(state, Arrival { ..original, summary: "other" }) == (false, false)
+}
+
+test "copies that come hours apart don't bear each other out" {
+  var state = State {}
+  for hours in [0, 2, 4] {
+    for original in [arrival("a", 1), arrival("a", 60)] {
+      expect state.record(Arrival { ..original, at: original.at + 1h * hours })
+    }
+  }
+
+  expect state.record(arrival("a", 5 * 3_600))
+  expect state.history.all().values().map(it => it.event)
+    == [:already_running, :withdrawn, :withdrawn]
 }
 
 // Returns whether the rules allow this edit, to a history that has one entry at time 0.

@@ -24,7 +24,8 @@ pub data Sighting {
   arrived: Moment,
   ticks: u32,
   start: Start? = none,
-  is_copy: Bool = false,  // whether the very same bytes arrived a short while ago
+  is_copy: Bool = false,      // whether the very same bytes arrived a short while ago
+  is_old_copy: Bool = false,  // whether they arrived before, but longer ago than that
 }
 
 pub fn Sighting.uptime(self) -> Duration { 10ms * @ticks }

@@ -5,6 +5,11 @@ import server/store
 import ./history { Doubt, Entry, Event }
 import ./timing { Counter, Sighting, Start, jitter, max_delay }
 
+// How many runs before the current one are remembered, and so how many restarts in a row can be
+// withdrawn. Without a bound, a boot loop would make each of its traps slower to save than the
+// last.
+pub const max_earlier_runs = 32
+
 // What a trap turned out to be.
 pub type Verdict =
   | first
@@ -24,6 +29,7 @@ pub data Run {
   announcement: Start?,
   counter: Counter,
   follows_a_missed_run: Bool = false,  // The history has a doubt that says so.
+  may_be_stale: Bool = false,  // No new trap has borne it out yet, so it may rest only on copies.
 }
 
 // The run that a doubtful trap would be from, if it's taken at its word. Later traps show whether
@@ -41,10 +47,29 @@ pub type Tracker {
   pub readonly run: Run,
   pub readonly latest: Moment,  // the time of the newest entry in the history
   pub readonly rival: Rival? = none,
-  pub readonly previous: Run? = none,
+  pub readonly earlier: List<Run> = [],  // the runs that may turn out to be going on, latest first
 }
 
-pub Tracker is store.Row
+pub Tracker is store.Row {
+  version = 2
+
+  fn upgrade(take old: TrackerV1) -> Tracker {
+    earlier: List<Run> = if old.previous is some(previous) { [previous] } else { [] }
+    Tracker { run: old.run, latest: old.latest, rival: old.rival, earlier }
+  }
+}
+
+// This is how earlier builds saved a tracker.
+data TrackerV1 { run: Run, latest: Moment, rival: Rival? = none, previous: Run? = none }
+
+pub TrackerV1 is store.Row
+
+// The run that began this many starts before the current one.
+pub fn Tracker.run_at(self, back: Size) -> Run {
+  require back <= @earlier.size
+
+  if back == 0 { @run } else { @earlier[back - 1] }
+}
 
 fn Rival.first_doubt(self) -> Unsettled {
   @replaced else Unsettled { since: @since, doubt: @doubt }
@@ -61,16 +86,21 @@ pub fn Tracker.open_doubt(self) -> Entry? {
   Entry { at: max(@latest, first.since), event: :doubt(first.doubt) }
 }
 
-// What a trap does to the history. `revised` replaces the event that began the run, and keeps its
-// time. Then the entries in `added` go at the end.
-pub data Outcome { verdict: Verdict, revised: Event? = none, added: List<Entry> = [] }
+// What a trap does to the history. `revised` has an item for each of the latest starts that stand,
+// from the current run's back. That's an event to replace it with, which keeps its time, or none to
+// leave it alone. Then the entries in `added` go at the end.
+pub data Outcome { verdict: Verdict, revised: List<Event?> = [], added: List<Entry> = [] }
+
+pub spec fn Outcome.withdraws(self, back: Int) -> Bool {
+  0 <= back < @revised.size and @revised[back] is some(:withdrawn)
+}
 
 // A new warm start whose timestamp is well over 10 minutes leaves a doubt, and announces nothing.
 // The only announced restart that it can add is one that it confirms.
 spec fn doubts_a_warm_start(trap: Sighting, outcome: Outcome, had_rival: Bool) -> Bool {
   if trap.start is some(:warm) and not trap.is_copy and trap.ticks > 60_100 {
     outcome.added.any(entry => entry.event is :doubt(:start_without_reset))
-      and outcome.revised is not some(:restart(_))
+      and not outcome.revised.any(event => event is some(:restart(_)))
       and (had_rival or not outcome.added.any(entry => entry.event is :restart(some(_))))
   }
 }
@@ -96,19 +126,19 @@ pub fn begin(trap: Sighting) -> (Tracker, Outcome) {
 
 fn run_of(trap: Sighting) -> Run {
   announcement = if trap.is_warm_without_reset() { none } else { trap.start }
-  Run { started: trap.zero(), announcement, counter: trap.counter() }
+  Run { started: trap.zero(), announcement, counter: trap.counter(), may_be_stale: true }
 }
 
 // Moves its runs onto a clock that's this much further on. What the history shows keeps its dates.
 pub fn Tracker.later_by(self, gain: Duration) -> Tracker {
   claim result.latest == @latest and result.open_doubt() == @open_doubt()
-  claim (result.previous is none) == (@previous is none)
+  claim result.earlier.size == @earlier.size
 
   Tracker {
     ..self,
     run: @run.later_by(gain),
     rival: @rival.map(rival => Rival { ..rival, run: rival.run.later_by(gain) }),
-    previous: @previous?.later_by(gain),
+    earlier: @earlier.map(run => run.later_by(gain)),
   }
 }
 
@@ -120,7 +150,7 @@ fn Run.later_by(self, gain: Duration) -> Run {
 
 pub fn Tracker.judge(self, trap: Sighting) -> Verdict {
   if @run.is_reset_by(trap) or @run.is_ended_by_announcement(trap) { return :restart }
-  if @is_previous_run_alive(trap) { return :withdraws_restart }
+  if @shows_a_false_restart(trap) { return :withdraws_restart }
   if @run.is_announced_by(trap) {
     return if @may_be_from_an_earlier_run(trap) { :late } else { :announcement }
   }
@@ -163,16 +193,30 @@ fn Run.may_hide_a_reset_in(self, trap: Sighting) -> Bool {
     and not trap.may_follow_a_rollover(@started)
 }
 
+fn Tracker.shows_a_false_restart(self, trap: Sighting) -> Bool {
+  for back in 0..@earlier.size {
+    if @is_false_restart(back, trap) { return true }
+  }
+
+  false
+}
+
 // A trap that's held up for longer than max_delay can pass for a restart. It's found out when a
-// trap from the earlier counter shows that it ran on, well after it should have stopped.
+// trap from an earlier counter shows that it ran on, well after it should have stopped.
 // Fitting that counter isn't enough, since days of drift let it fit a late trap of this run's too.
-fn Tracker.is_previous_run_alive(self, trap: Sighting) -> Bool {
-  @previous is some(previous)
-    and previous.counter.fits(trap, max_delay)
-    and previous.counter.heard + previous.counter.advance(trap) > @run.started
-    and trap.surely_began_before(@run.started)
-    and not @run.counter.fits(trap, max_delay)
-    and not @run.may_have_overtaken(trap)
+fn Tracker.is_false_restart(self, back: Size, trap: Sighting) -> Bool {
+  require back < @earlier.size
+
+  run = @run_at(back)
+  trap.surely_began_before(run.started)
+    and not run.may_have_overtaken(trap)
+    and (run.may_be_stale or not run.counter.fits(trap, max_delay))
+    and @earlier[back..].any(older => older.ran_past(run.started, trap))
+}
+
+// Whether the trap could be from this run, and was then sent after that moment.
+fn Run.ran_past(self, moment: Moment, trap: Sighting) -> Bool {
+  @counter.fits(trap, max_delay) and @counter.heard + @counter.advance(trap) > moment
 }
 
 fn Run.is_announced_by(self, trap: Sighting) -> Bool {
@@ -181,7 +225,7 @@ fn Run.is_announced_by(self, trap: Sighting) -> Bool {
 
 // If this run took an earlier one's announcement, its own would then count as another restart.
 fn Tracker.may_be_from_an_earlier_run(self, trap: Sighting) -> Bool {
-  @previous is some(previous)
+  @earlier.first() is some(previous)
     and not trap.surely_began_after(previous.started)
     and @run.may_have_overtaken(trap)
 }
@@ -246,7 +290,7 @@ fn Tracker.judge_stray(self, trap: Sighting) -> Verdict {
 // If this run's first trap hadn't overtaken it, the trap would have been a restart. It's too late
 // to put that in its place in the history.
 fn Tracker.shows_a_missed_run(self, trap: Sighting) -> Bool {
-  @previous is some(previous)
+  @earlier.first() is some(previous)
     and previous.is_reset_by(trap)
     and trap.zero() < @run.started
     and @run.may_have_overtaken(trap)
@@ -266,22 +310,30 @@ pub fn Tracker.observe(edit self, trap: Sighting) -> Outcome {
   // A restart is added once, and nothing else adds one.
   claim result.added.count(entry => entry.event is :restart(_))
     == if result.verdict is :restart | :confirms_restart { 1 } else { 0 }
-  claim if result.revised is some(:restart(_)) {
-    trap.start is not none and old @run.announcement is none
+  claim if result.revised.any(event => event is some(:restart(_))) {
+    result.revised.size == 1 and trap.start is not none and old @run.announcement is none
   }
 
-  // Only one verdict withdraws a restart, and the restart before that one is then there for good.
-  claim (result.revised is some(:withdrawn)) == (result.verdict is :withdraws_restart)
-  claim if result.verdict is :withdraws_restart { old @previous is not none and @previous is none }
+  // Only one verdict withdraws restarts, and it takes just the ones that the trap shows to be
+  // false.
+  claim every back: Size {
+    result.withdraws(back)
+      == (result.verdict is :withdraws_restart
+        and back < old @earlier.size
+        and (old self).is_false_restart(back, trap))
+  }
 
   // A run keeps its start until it's ended or withdrawn.
   claim if result.verdict is not :restart | :confirms_restart | :withdraws_restart {
-    @run.started == old @run.started and @previous == old @previous
+    @run.started == old @run.started and @earlier.first() == (old @earlier).first()
   }
 
   // What's saved relies on these.
   claim result.added.size <= 4
-  claim result.revised is none | some(:withdrawn) | some(:restart(_))
+  claim every event in result.revised { event is none | some(:withdrawn) | some(:restart(_)) }
+  claim result.revised.size <= max(old @earlier.size, 1)
+  claim @earlier.size + result.revised.count(event => event is some(:withdrawn))
+    <= old @earlier.size + result.added.count(entry => entry.event is :restart(_))
   claim every entry in result.added { entry.event is not :already_running }
 
   // A doubtful trap always leaves a doubt for the technician to see.
@@ -305,17 +357,17 @@ pub fn Tracker.observe(edit self, trap: Sighting) -> Outcome {
     }
     :confirms_jump => {
       _ = @end_doubt(trap, edit outcome)
-      @run.counter = trap.counter()
+      @advance_to(trap)
       @add(trap.arrived, :counter_jump, edit outcome)
     }
     :withdraws_restart => {
-      @run = @previous.take() else panic("there is a previous run")
-      outcome.revised = :withdrawn
-      @follow(trap, edit outcome)
+      outcome.revised = @withdraw_false_restarts(trap)
+      if @run.counter.fits(trap, max_delay) { @follow(trap, edit outcome) }
+      @forget_ended_runs()
     }
     :announcement => {
       @run.announcement = trap.start
-      outcome.revised = :restart(trap.start)
+      outcome.revised.push(:restart(trap.start))
 
       // If it's this late, the run's own announcement may have been lost, and this be the next's.
       if @run.may_be_cut_short_by(trap) {
@@ -352,8 +404,34 @@ fn Tracker.doubt_start_without_reset(edit self, trap: Sighting, edit outcome: Ou
 fn Tracker.restart(edit self, run: Run, edit outcome: Outcome) {
   @leave_in_doubt(run.started, edit outcome)
   @add(run.started, :restart(run.announcement), edit outcome)
-  @previous = @run
+  @forget_ended_runs()
+  @earlier.insert(0, @run)
+  @earlier.truncate(max_earlier_runs)
   @run = run
+}
+
+// A run that has been borne out really did end the ones before it.
+fn Tracker.forget_ended_runs(edit self) {
+  if not @run.may_be_stale { @earlier.clear() }
+}
+
+// Returns what becomes of each start that could be withdrawn. The current one may stand though some
+// before it don't, since a real restart can overtake the trap.
+fn Tracker.withdraw_false_restarts(edit self, trap: Sighting) -> List<Event?> {
+  var revised = List<Event?>(), standing = List<Run>()
+  for back in 0..@earlier.size {
+    if @is_false_restart(back, trap) {
+      revised.push(:withdrawn)
+    } else {
+      revised.push(none)
+      standing.push(@run_at(back))
+    }
+  }
+
+  standing.push(@run_at(@earlier.size))
+  @run = standing.remove(0)
+  @earlier = standing
+  revised
 }
 
 // Later traps are measured against the newest one, so that drift doesn't build up.
@@ -371,7 +449,24 @@ fn Tracker.follow(edit self, trap: Sighting, edit outcome: Outcome) {
   }
 
   if @run.counter.rolls_over_before(trap) { @add(trap.arrived, :rollover, edit outcome) }
+  @advance_to(trap)
+}
+
+fn Tracker.advance_to(edit self, trap: Sighting) {
   @run.counter = trap.counter()
+  if @is_run_borne_out_by(trap) {
+    @run.may_be_stale = false
+    @earlier.truncate(1)
+  }
+}
+
+// The trap is new, and no earlier counter explains it. It also comes too long after the start to
+// have been held up along with it, or for a trap from before the start to be still on its way.
+fn Tracker.is_run_borne_out_by(self, trap: Sighting) -> Bool {
+  not trap.is_copy
+    and not trap.is_old_copy
+    and not @run.may_have_overtaken(trap)
+    and not @earlier.any(run => run.counter.fits(trap, max_delay))
 }
 
 // Returns the run as it is once this trap of its own has arrived.

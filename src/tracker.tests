@@ -21,6 +21,8 @@ fn again(original: Sighting) -> Sighting { Sighting { ..original, is_copy: true 
 
 fn entry(time: Duration, event: Event) -> Entry { Entry { at: at(time), event } }
 
+fn is_start(it: Entry) -> Bool { it.event is :restart(_) | :already_running }
+
 // The verdicts leave out the first trap's.
 data Story { verdicts: List<Verdict> = [], history: List<Entry> }
 
@@ -30,9 +32,10 @@ fn play(traps: [Sighting]) -> Story {
   for sighting in traps[1..] {
     outcome = tracker.observe(sighting)
     story.verdicts.push(outcome.verdict)
-    if outcome.revised is some(event) {
-      start = story.history.find_last_where(it => it.event is :restart(_) | :already_running)
-      story.history[start else panic("a run has a start")].event = event
+    var start = story.history.size
+    for revision in outcome.revised {
+      start = story.history[..start].find_last_where(is_start) else panic("a run has a start")
+      if revision is some(event) { story.history[start].event = event }
     }
 
     story.history.extend(outcome.added)
@@ -309,8 +312,61 @@ test "a very late trap doesn't withdraw a restart, though drift has blurred the 
   expect story.history == [entry(0s, :restart(:cold)), entry(90s, :restart(:cold))]
 }
 
-test "only the latest restart can be withdrawn" {
+test "a restart that new traps have borne out isn't withdrawn once another has followed it" {
   opening = [trap(0s, 5h), cold(1h, 0s), again(cold(1h + 5m, 0s)), trap(1h + 10m, 10m)]
   story = play(opening[..] + [trap(1h + 11m, 6h + 11m)])
   expect story.verdicts == [:restart, :restart, :withdraws_restart, :doubtful(:off_pace)]
+}
+
+test "up to 32 restarts in a row are withdrawn" {
+  (copies, withdrawn) = each((32, 32), (33, 0))
+  starts = List.filled_by(1 + copies, i => Sighting { ..cold(1m * i, 0s), is_copy: i > 0 })
+  history = play(starts + [trap(1h, 1h)]).history
+  expect history[0] == entry(0s, :restart(:cold))
+  expect history.count(it => it.event is :withdrawn) == withdrawn
+}
+
+test "copies at the end of a long boot loop are withdrawn" {
+  starts = List.filled_by(100, i => Sighting { ..cold(1m * i, 0s), is_copy: i > 0 })
+  history = play(starts + [trap(100m, 33m)]).history
+  expect history
+    == List.filled_by(100, i => entry(1m * i, if i <= 67 { :restart(:cold) } else { :withdrawn }))
+}
+
+test "copies are withdrawn though their originals never came" {
+  copies = [trap(61s, 1s), trap(62s, 2s), again(trap(121s, 1s)), again(trap(122s, 2s))]
+  expect play([cold(0s, 0s)] + copies + [trap(200s, 200s)]).history[1..]
+    == [entry(1m, :withdrawn), entry(2m, :withdrawn)]
+}
+
+test "a trap withdraws the restarts that it ran through, and not one that may have overtaken it" {
+  traps = [cold(0s, 0s), again(cold(100s, 0s)), again(cold(200s, 0s)), trap(205s, 199s)]
+  opening = [entry(0s, :restart(:cold)), entry(100s, :withdrawn)]
+  expect play(traps[..] + [trap(5m, 100s)]).history == opening[..] + [entry(200s, :restart(:cold))]
+  expect play(traps[..] + [trap(5m, 5m)]).history == opening[..] + [entry(200s, :withdrawn)]
+}
+
+test "a delayed trap that suits a false run too doesn't keep it counted" {
+  traps = [cold(1s, 1s), again(cold(36s, 1s)), again(cold(71s, 1s)), trap(130s, 2m), trap(3m, 3m)]
+  expect play(traps[..4]).history[1..] == [entry(35s, :restart(:cold)), entry(70s, :withdrawn)]
+  expect play(traps).history[1..] == [entry(35s, :withdrawn), entry(70s, :withdrawn)]
+}
+
+test "a counter that has jumped doesn't withdraw its own restart when drift blurs the one before" {
+  story = play([
+    cold(0s, 0s),
+    cold(1000s, 0s),
+    trap(2000s, 1900s),
+    trap(2100s, 2000s),
+    trap(24h, 24h - 100s),
+  ])
+  expect story.history[1..] == [entry(1000s, :restart(:cold)), entry(2100s, :counter_jump)]
+}
+
+test "a tracker that an earlier build saved can still withdraw its latest restart" {
+  run = Run { started: at(5m), announcement: :cold, counter: cold(5m, 0s).counter() }
+  previous = Run { ..run, started: at(0s), counter: cold(0s, 0s).counter() }
+  var tracker = Tracker.upgrade(TrackerV1 { run, latest: at(5m), previous })
+  expect tracker.observe(trap(10m, 10m)).verdict is :withdraws_restart
+  expect tracker.run.started == at(0s)
 }
