@@ -244,6 +244,69 @@ test "ten copies in a row are all withdrawn" {
   })
 }
 
+const stuck = "doubtful: its timestamp is stuck at 0, so a restart can't be seen (not counted)"
+
+test "a timestamp that's stuck at 0 leaves one doubt, even across a crash" {
+  with_collector(() => {
+    send_at(0, 0, cold_start)
+    for seconds in [60, 120, 180] {
+      kill()
+      start([])
+      send_at(seconds, 0, status)
+    }
+
+    expect request("inverters").contains("up since 2027-03-01T09:00:00Z")
+    expect request("inverters").contains("restarts 1  doubts 1")
+  })
+}
+
+test "start traps still count when the timestamp is stuck" {
+  with_collector(() => {
+    send_at(0, 0, cold_start)
+    for seconds in [900, 1800, 2700] { send_at(seconds, 0, status) }
+
+    send_at(3600, 0, cold_start)
+    expect request("history 10.0.0.7") == """
+      2027-03-01T09:00:00Z  restart 1: cold start
+      2027-03-01T09:15:00Z  {stuck}
+      2027-03-01T10:00:00Z  restart 2: cold start
+      end
+
+      """
+  })
+}
+
+test "a timestamp that seemed stuck shows a restart once it moves" {
+  with_collector(() => {
+    send_at(0, 0, cold_start)
+    send_at(600, 0, status)
+    expect request("inverters").contains("restarts 1  doubts 1")
+
+    send_at(660, 60, status)
+    send_at(720, 120, status)
+    expect request("history 10.0.0.7") == """
+      2027-03-01T09:00:00Z  restart 1: cold start
+      2027-03-01T09:10:00Z  {stuck}
+      2027-03-01T09:10:00Z  restart 2: its timestamp reset, and no announcement came
+      end
+
+      """
+  })
+}
+
+test "a timestamp that falls to 0 is a restart" {
+  with_collector(() => {
+    send_at(0, 3600, status)
+    send_at(60, 0, status)
+    expect request("history 10.0.0.7") == """
+      2027-03-01T08:00:00Z  started, before its first trap (not counted)
+      2027-03-01T09:01:00Z  restart 1: its timestamp reset, and no announcement came
+      end
+
+      """
+  })
+}
+
 test "setting the machine's clock doesn't make a restart, or hide one" {
   with_collector(() => {
     since = checkpoint()
