@@ -310,3 +310,49 @@ test "once a timestamp has run through copies, just the real restarts are counte
     before = saved
   }
 }
+
+// ## A timestamp that doesn't move
+
+data Beat { pause: Pause, start: Start? }
+
+fn beat_at(at: Moment, ticks: u32, start: Start?) -> Arrival {
+  Arrival { inverter: "a", at, ticks, start, summary: start?.name else "status" }
+}
+
+test "an inverter that's stuck at 0 gets a restart for each start trap, and one doubt after it" (
+  beats: List<Beat>,
+) {
+  var state = State(), now = Moment.from_seconds(1_800_000_000)
+  var restarts: List<Moment> = [now], doubts = List<Moment>(), was_start = true
+  expect state.record(beat_at(now, 0, :cold))
+  for beat in beats {
+    now += 31s + beat.pause.length()
+    expect state.record(beat_at(now, 0, beat.start))
+    if beat.start is not none { restarts.push(now) } else if was_start { doubts.push(now) }
+    was_start = beat.start is not none
+  }
+
+  expect restart_times(state) == restarts
+  expect shown(state).filter(it => it.event is :doubt(_)).map(it => it.at) == doubts
+  expect shown(state).size == restarts.size + doubts.size
+}
+
+test "whatever came before, an ordinary trap with 0 after another 0 adds no restart" (
+  traps: List<(Beat, u32?)>,
+) {
+  var state = State(), now = Moment.from_seconds(1_800_000_000), was_zero = false
+  var restarts = List<Moment>(), dates = List<Moment>()
+  for (beat, timestamp) in traps {
+    now += beat.pause.length()
+    ticks = timestamp else 0
+    expect state.record(beat_at(now, ticks, beat.start))
+    if was_zero and ticks == 0 and beat.start is none {
+      expect restart_times(state) == restarts
+      expect shown(state).map(it => it.at).first_items(dates.size) == dates
+    }
+
+    was_zero = ticks == 0
+    restarts = restart_times(state)
+    dates = shown(state).map(it => it.at)
+  }
+}
