@@ -4,7 +4,7 @@
 - **Does a warm start that leaves the timestamp running count as a restart?** The spec says that the timestamp counts from the last initialization, but some devices don't reset it on a warm start. For now it's shown as doubtful, and isn't counted.
 - **Should a second restart within 30 s be counted on timing alone?** A late trap followed by a steady delay looks just the same. So rules 2 and 3 can't both be met there, and rule 5 decides: it's shown as doubtful, and isn't counted, unless it sends a start trap that isn't a copy and whose timestamp hasn't gone up. That exception counts one start twice if an inverter sends two different start traps for it, and the first comes over 2 s after the second.
 - **Can the machine's date be set forward while the collector is stopped?** That looks like time passing, so an inverter that had been up for less than the difference gets a false restart, against rule 3. The alternative is to doubt every unannounced restart that spans a stop of the collector.
-- **Does every inverter put an address of its own in its traps, and a running timestamp?** Two that give the same address share one history, which fills with false entries. They could be told apart by their senders, but not behind a gateway. One whose timestamp is always 0 gets a restart for each trap that's over 30 s after the last.
+- **Does every inverter put an address of its own in its traps?** Two that give the same address share one history, which fills with false entries. They could be told apart by their senders, but not behind a gateway.
 - **Is everyone on the site's network, and on the collector's machine, trusted?** The spec names no community, so every one is accepted. A sender can forge restarts, use up the 10,000 places for good, or fill the disk: an inverter's traps can take 260 MB, and its history has no limit. Any local user can read the history.
 - **Should the collector carry on past a damaged file?** Once an inverter's oldest kept trap can't be read, it can't be pushed out, so that inverter's new traps are discarded and logged until the data is restored.
 
@@ -27,6 +27,7 @@
 - A trap is a copy if one with the same timestamp and contents came from that inverter in the last hour. One that matches an older kept trap isn't a copy, but doesn't bear out a restart either.
 - A late trap whose original never came can't be told from a copy, so its restart is withdrawn in the same way.
 - A restart that a build from before rule 7 saved is taken as borne out.
+- A timestamp is stuck if the last trap to arrive from that inverter had 0, even if that was a duplicate or late. The doubt has the time of the trap that raised it, and stays if the timestamp later moves.
 - Runs that were overtaken by one restart share one doubt, which has that restart's time.
 - A restart that would be dated before the previous entry in the history gets that entry's time.
 - The collector reads the machine's date when it starts, and keeps its own time from then on. It never starts earlier than the last saved trap, and logs it if the two clocks come to differ by over 30 s. So set the clock before starting it, and don't suspend the machine.

@@ -74,7 +74,8 @@ pub proof fn a_known_start_is_no_restart(
 
 // Any trap from a new run is a restart, with or without an announcement. The restart only has to
 // be clear of the last start, and of the times when the old counter was or would be at zero. It
-// needs a minute for delays, and a little over 0.2% of the silence for drift.
+// needs a minute for delays, and a little over 0.2% of the silence for drift. If the trap's
+// timestamp looks stuck, it's doubtful instead.
 pub proof fn a_reset_is_a_restart(
   tracker: Tracker,
   newest: Truth,
@@ -93,7 +94,7 @@ pub proof fn a_reset_is_a_restart(
   require began - tracker.run.started.micros() >= margin
   require margin <= old_reading % turn <= turn - margin
 
-  claim tracker.judge(trap) is :restart
+  claim tracker.judge(trap) == if trap.is_stuck { :doubtful(:stuck_at_zero) } else { :restart }
 
   spec counter = tracker.run.counter
   spec silence = trap.arrived.micros() - counter.heard.micros()
@@ -117,7 +118,8 @@ spec fn is_settled_before(follower: Tracker, began: Int, sent: Int) -> Bool {
 
 // Sooner than that, a reset still isn't passed over. If the new run began 31 s after the last, its
 // trap gives a restart or a doubt, if it's a start trap or its timestamp fell back. It may be a
-// copy, and it and the last run's newest trap may each have had any delay up to 30 s.
+// copy, and it and the last run's newest trap may each have had any delay up to 30 s. If its
+// timestamp looks stuck, it may share the doubt that the last run has about that.
 pub fn a_visible_reset_is_shown(
   edit follower: Tracker,
   trap: Sighting,
@@ -132,6 +134,7 @@ pub fn a_visible_reset_is_shown(
   proved require trap.start is not none or trap.ticks < follower.run.counter.ticks
 
   claim restarts_and_doubts(result) + open_doubts(follower) > 0
+    or (trap.is_stuck and old follower.run.has_stuck)
 
   follower.observe(trap)
 }

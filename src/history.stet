@@ -8,6 +8,7 @@ pub table Doubt       | message: Str {
   off_pace            | "its timestamp doesn't match the time that has passed"
   start_without_reset | "it sent a start trap, but its timestamp didn't reset"
   missed_run          | "a late trap shows that it also started before the restart above"
+  stuck_at_zero       | "its timestamp is stuck at 0, so a restart can't be seen"
 }
 
 pub type Event =

@@ -365,6 +365,9 @@ test "however the clock is set while the collector runs, no restart is invented"
         restarts += 1
       }
 
+      // Its timestamp has to move, or it would look stuck.
+      if round.news is :silent_restart { wait(1s) }
+
       ticks = (checkpoint().since - began) / 10
       if round.news is not :nothing {
         send(if round.news is :announced_restart { cold_start(ticks) } else { status(ticks) })

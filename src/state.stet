@@ -162,13 +162,15 @@ fn State.sighting_of(self, arrival: Arrival) -> Sighting {
   key = (address, digest(ticks, summary))
   latest = @traps.all_with_key(it => it.contents, key).reversed().limit(1).values()
   is_copy = latest.any(trap => at - trap.arrived <= copy_window)
-  Sighting {
-    arrived: at,
-    ticks,
-    start,
-    is_copy,
-    is_old_copy: not is_copy and not latest.is_empty(),
-  }
+  is_old_copy = not is_copy and not latest.is_empty()
+  is_stuck = start is none and ticks == 0 and @last_ticks(address) == 0
+  Sighting { arrived: at, ticks, start, is_copy, is_old_copy, is_stuck }
+}
+
+// The timestamp of the inverter's latest trap, whatever that was taken for.
+fn State.last_ticks(self, address: Str) -> u32? {
+  inverter = try @inverters.get(address)
+  @traps.get((address, inverter.traps - 1))?.ticks
 }
 
 fn observe(take known: Inverter?, sighting: Sighting) -> (Inverter, Outcome) {

@@ -92,7 +92,7 @@ test "after catching up, a doubt is still confirmed and a false restart still wi
   for trap in [
     arrival("a", 3_600),
     Arrival { ..arrival("a", 3_601), ticks: 30_000 },
-    arrival("b", 0),
+    arrival("b", 1),
     Arrival { ..arrival("b", 3_601), ticks: 0 },
   ] {
     expect state.record(trap)
@@ -116,4 +116,35 @@ test "catching up stops at the date, if that has since been set back" {
   date = Moment.from_seconds(each(0, 60, 600))
   state.catch_up(date)
   expect state.last_arrival() == max(date, Moment.from_seconds(60))
+}
+
+test "a timestamp is stuck if the inverter's own last trap had 0 too, whatever it was taken for" {
+  var state = State {}
+  zero = Arrival { ..arrival("a", 600), ticks: 0 }
+  expect state.record(arrival("b", 0))
+  expect not state.sighting_of(zero).is_stuck
+
+  expect state.record(arrival("a", 0)) and state.record(arrival("b", 1))
+  expect state.sighting_of(zero).is_stuck
+  expect not state.sighting_of(Arrival { ..zero, start: :warm }).is_stuck
+  expect not state.sighting_of(Arrival { ..zero, ticks: 1 }).is_stuck
+
+  expect state.record(arrival("a", 1))
+  expect not state.sighting_of(zero).is_stuck
+
+  // This one is only a duplicate.
+  expect state.record(Arrival { ..arrival("a", 2), ticks: 0 })
+  expect state.sighting_of(zero).is_stuck
+}
+
+test "copies stay counted if their run was only known by a stuck trap, and so is dated by a copy" {
+  var state = State {}
+  for (seconds, timestamp) in [(0, 0), (400, 0), (401, 399), (900, 0), (1_000, 600), (1_100, 0)] {
+    expect state.record(Arrival { ..arrival("a", seconds), ticks: u32(100 * timestamp) })
+  }
+
+  // This timestamp has run since 400, where no start is known, so it may only have jumped.
+  expect state.record(Arrival { ..arrival("a", 1_200), ticks: 80_000 })
+  expect state.inverters.get("a")?.restarts == 2
+  expect state.inverters.get("a")?.tracker.open_doubt()?.event == :doubt(:off_pace)
 }

@@ -26,7 +26,9 @@ pub data Sighting {
   start: Start? = none,
   is_copy: Bool = false,      // whether the very same bytes arrived a short while ago
   is_old_copy: Bool = false,  // whether they arrived before, but longer ago than that
-}
+  // whether it's an ordinary trap whose timestamp is 0, like the last one's
+  is_stuck: Bool = false,
+} where not is_stuck or (start is none and ticks == 0)
 
 pub fn Sighting.uptime(self) -> Duration { 10ms * @ticks }
 

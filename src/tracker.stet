@@ -29,6 +29,7 @@ pub data Run {
   announcement: Start?,
   counter: Counter,
   follows_a_missed_run: Bool = false,  // The history has a doubt that says so.
+  has_stuck: Bool = false,  // The history has a doubt that says so.
   may_be_stale: Bool = false,  // No new trap has borne it out yet, so it may rest only on copies.
 }
 
@@ -149,6 +150,17 @@ fn Run.later_by(self, gain: Duration) -> Run {
 // ## Judging a trap
 
 pub fn Tracker.judge(self, trap: Sighting) -> Verdict {
+  verdict = @judge_by_timing(trap)
+
+  // Once a run has stuck, a zero doesn't show a rollover either.
+  if trap.is_stuck and (verdict is :restart | :confirms_restart or @run.has_stuck) {
+    return :doubtful(:stuck_at_zero)
+  }
+
+  verdict
+}
+
+fn Tracker.judge_by_timing(self, trap: Sighting) -> Verdict {
   if @run.is_reset_by(trap) or @run.is_ended_by_announcement(trap) { return :restart }
   if @shows_a_false_restart(trap) { return :withdraws_restart }
   if @run.is_announced_by(trap) {
@@ -338,7 +350,16 @@ pub fn Tracker.observe(edit self, trap: Sighting) -> Outcome {
 
   // A doubtful trap always leaves a doubt for the technician to see.
   claim if result.verdict is :doubtful(_) {
-    @open_doubt() is not none or result.added.any(entry => entry.event is :doubt(_))
+    @open_doubt() is not none
+      or result.added.any(entry => entry.event is :doubt(_))
+      or (trap.is_stuck and old @run.has_stuck)
+  }
+
+  // A stuck timestamp is never a restart. A run gets one doubt about it, which later traps share.
+  claim if trap.is_stuck { not result.added.any(entry => entry.event is :restart(_)) }
+  claim if result.verdict is :doubtful(:stuck_at_zero) {
+    @run.has_stuck
+      and result.added.any(entry => entry.event is :doubt(:stuck_at_zero)) == not old @run.has_stuck
   }
 
   claim doubts_a_warm_start(trap, result, had_rival: old @rival is not none)
@@ -384,6 +405,11 @@ pub fn Tracker.observe(edit self, trap: Sighting) -> Outcome {
     :doubtful(:missed_run) => {
       @run.follows_a_missed_run = true
       @add(@run.started, :doubt(:missed_run), edit outcome)
+    }
+    :doubtful(:stuck_at_zero) => if not @run.has_stuck {
+      @run.has_stuck = true
+      @leave_in_doubt(trap.arrived, edit outcome)
+      @add(trap.arrived, :doubt(:stuck_at_zero), edit outcome)
     }
     :doubtful(doubt) => @suspect(trap, doubt, edit outcome)
     :first | :duplicate | :late => {}

@@ -370,3 +370,16 @@ test "a tracker that an earlier build saved can still withdraw its latest restar
   expect tracker.observe(trap(10m, 10m)).verdict is :withdraws_restart
   expect tracker.run.started == at(0s)
 }
+
+fn stuck(arrived: Duration) -> Sighting { Sighting { ..trap(arrived, 0s), is_stuck: true } }
+
+test "a doubt that's open keeps its time when the timestamp turns out to be stuck" {
+  story = play([trap(0s, 0s), again(stuck(20s)), again(stuck(40s)), again(stuck(50s))])
+  expect story.history[1..]
+    == [entry(20s, :doubt(:late_or_restart)), entry(40s, :doubt(:stuck_at_zero))]
+}
+
+test "a timestamp that's stuck doesn't roll over" {
+  story = play([cold(0s, 0s), stuck(1h), stuck(turn), stuck(turn + 24h)])
+  expect story.history[1..] == [entry(1h, :doubt(:stuck_at_zero))]
+}

@@ -25,6 +25,8 @@ type Trouble = calm | early | later | any_trap
 
 data Delivery { arrival: Arrival, run: Int, delay: Duration }
 
+fn Delivery.is_ordinary_zero(self) -> Bool { @arrival.start is none and @arrival.ticks == 0 }
+
 // `announcement` is none if it was lost.
 data Run { began: Moment, announcement: Start? }
 
@@ -84,11 +86,27 @@ fn World.send(edit self, start: Start?, fate: Fate) {
   }
 }
 
+// The last trap to be sent that doesn't look stuck when it arrives.
+fn World.last_heard(self) -> Delivery {
+  var last = @deliveries[0], was_zero = false
+  for delivery in @arrivals() {
+    is_later = delivery.arrival.at - delivery.delay >= last.arrival.at - last.delay
+    if is_later and delivery.run >= last.run and not (was_zero and delivery.is_ordinary_zero()) {
+      last = delivery
+    }
+
+    was_zero = delivery.arrival.ticks == 0
+  }
+
+  last
+}
+
 // In a long enough silence, drift would hide a short run. So a run that hasn't been heard from gets
-// a trap through just before then: after 4 hours if the run before it took 90 s.
+// a trap through just before then: after 4 hours if the run before it took 90 s. A timestamp
+// that looks stuck doesn't count as hearing from it.
 fn World.wait(edit self, time: Duration) {
   end = @now + time
-  last = @deliveries[@deliveries.size - 1]
+  last = @last_heard()
   if last.run < @runs.size - 1 {
     gap = @began() - @runs[last.run].began
     deadline = max(last.arrival.at - last.delay + (gap * 99 / 100 - 61s) * 490, @now)
@@ -144,11 +162,24 @@ test "each restart that's heard from is counted once, at the right time and as w
   world = live(steps, drift, trouble, hours_to_rollover, shortest_run: 90s)
 
   // A run's opening is the first of its traps to arrive, unless a later run's has overtaken it.
+  // An ordinary trap with 0 after another 0 opens nothing, and leaves one doubt until the next
+  // does.
   var state = State(), openings = List<Delivery>(), has_rolled_over = false
+  var was_zero = false, heard_runs = Set<Int>(), stuck_after = Map<Int, Moment>()
   first_turn = world.uptime(0, world.deliveries[0].arrival.at) / turn
   for delivery in world.arrivals() {
     expect state.record(delivery.arrival)
-    if delivery.run > (openings.last()?.run else 0) { openings.push(delivery) }
+    is_stuck = was_zero and delivery.is_ordinary_zero()
+    was_zero = delivery.arrival.ticks == 0
+    if not is_stuck { heard_runs.add(delivery.run) }
+    if delivery.run > (openings.last()?.run else 0) {
+      if not is_stuck {
+        openings.push(delivery)
+      } else if not stuck_after.has(openings.size) {
+        stuck_after[openings.size] = delivery.arrival.at
+      }
+    }
+
     turns = world.uptime(0, delivery.arrival.at - delivery.delay) / turn
     if openings.is_empty() and turns > first_turn { has_rolled_over = true }
     expect state.inverters.get("a")?.restarts == openings.size
@@ -158,7 +189,10 @@ test "each restart that's heard from is counted once, at the right time and as w
   for index, restart in entries.filter(it => it.event is :restart(_)) {
     run = world.runs[openings[index].run]
     silence = openings[index].arrival.at - run.began
-    expect (restart.at - run.began).abs() <= 30s + silence / 1_000 + 20ms
+
+    // History can't go back to before that doubt.
+    date = max(run.began, stuck_after.get(index) else run.began)
+    expect (restart.at - date).abs() <= 30s + silence / 1_000 + 20ms
     expect restart.event == :restart(run.announcement)
   }
 
@@ -170,16 +204,17 @@ test "each restart that's heard from is counted once, at the right time and as w
   // them.
   var overtakers = 0, before = 0
   for opening in openings {
-    if world.deliveries.any(it => before < it.run < opening.run) { overtakers += 1 }
+    if heard_runs.any(run => before < run < opening.run) { overtakers += 1 }
     before = opening.run
   }
 
   expect entries.count(it => it.event is :doubt(:missed_run)) == overtakers
+  expect entries.count(it => it.event is :doubt(:stuck_at_zero)) == stuck_after.size
 
   rollovers = entries.count(it => it.event is :rollover)
   expect rollovers == if has_rolled_over { 1 } else { 0 }
   expect entries[0].event is :already_running
-  expect entries.size == 1 + openings.size + doubts + overtakers + rollovers
+  expect entries.size == 1 + openings.size + doubts + overtakers + stuck_after.size + rollovers
 }
 
 test "however short the runs are, no restart is invented or withdrawn" (
@@ -255,7 +290,13 @@ fn Pause.length(self) -> Duration {
 fn World.live_through(edit self, spell: Spell) -> Arrival {
   for step in spell.steps { @take_step(step) }
 
+  // The run has to be heard in time, and a timestamp of 0 may only look stuck.
   @send(none, :delivered(0))
+  if @now == @began() {
+    @now += 1s
+    @send(none, :delivered(0))
+  }
+
   originals = @deliveries.filter(it => it.run == @runs.size - 1)
 
   // A copy that came any sooner could be from a restart, for all that a later timestamp can show.
@@ -289,12 +330,15 @@ test "once a timestamp has run through copies, just the real restarts are counte
   var witnesses = List<Arrival>()
   for spell in spells { witnesses.push(world.live_through(spell)) }
 
-  // A real restart is in the history from when its run is first heard.
+  // A real restart is in the history from when its run is first heard, by a trap that doesn't look
+  // stuck.
   var state = State(), real_restarts = List<Moment>(), before = List<Entry>()
-  var newest = 0, up_since = Moment.epoch()
+  var newest = 0, up_since = Moment.epoch(), was_zero = false
   for delivery in world.arrivals() {
     expect state.record(delivery.arrival)
-    if delivery.run > newest {
+    is_stuck = was_zero and delivery.is_ordinary_zero()
+    was_zero = delivery.arrival.ticks == 0
+    if delivery.run > newest and not is_stuck {
       newest = delivery.run
       up_since = delivery.arrival.at - 10ms * delivery.arrival.ticks
       real_restarts.push(restart_times(state).last() else panic("a restart was missed"))
@@ -333,7 +377,7 @@ test "an inverter that's stuck at 0 gets a restart for each start trap, and one 
   }
 
   expect restart_times(state) == restarts
-  expect shown(state).filter(it => it.event is :doubt(_)).map(it => it.at) == doubts
+  expect shown(state).filter(it => it.event is :doubt(:stuck_at_zero)).map(it => it.at) == doubts
   expect shown(state).size == restarts.size + doubts.size
 }
 
