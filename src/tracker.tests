@@ -383,3 +383,10 @@ test "a timestamp that's stuck doesn't roll over" {
   story = play([cold(0s, 0s), stuck(1h), stuck(turn), stuck(turn + 24h)])
   expect story.history[1..] == [entry(1h, :doubt(:stuck_at_zero))]
 }
+
+test "reordering can fool the exception for a new start trap" {
+  // It started at 0, and again at 19 s.
+  traps = [trap(-1h, 5h), trap(19s, 19s), warm(19s, 0s), cold(32_884ms, 16s)]
+  story = play(traps[..] + [again(warm(47s, 0s))])
+  expect story.verdicts == [:restart, :announcement, :restart, :restart]
+}

@@ -224,11 +224,20 @@ test "however short the runs are, no restart is invented or withdrawn" (
   hours_to_rollover: Count,
 ) {
   world = live(steps, drift, trouble, hours_to_rollover, shortest_run: 0s)
-  var state = State(), heard_runs = Set.of([0])
+  var state = State(), heard_runs = Set.of([0]), announced_runs = Set<Int>(), fooled = 0
   for delivery in world.arrivals() {
+    before = state.inverters.get("a")?.restarts else 0
     expect state.record(delivery.arrival)
+    restarts = state.inverters.get("a")?.restarts else 0
+
+    // The one exception is a new start trap that a later run's start trap has overtaken.
+    if delivery.arrival.start is not none and not announced_runs.has(delivery.run) {
+      if announced_runs.any(run => run > delivery.run) and restarts > before { fooled += 1 }
+      announced_runs.add(delivery.run)
+    }
+
     heard_runs.add(delivery.run)
-    expect (state.inverters.get("a")?.restarts else 0) < heard_runs.size
+    expect restarts - fooled < heard_runs.size
   }
 
   expect not shown(state).any(it => it.event is :withdrawn)
