@@ -19,6 +19,9 @@ spec fn is_start(entry: Entry) -> Bool { entry.event is :restart(_) | :already_r
 
 // Only the latest starts change, one for each item from the last back, and they keep their times.
 spec fn revised(entries: [Entry], events: [Event?]) -> [Entry] {
+  claim result.size == entries.size
+  claim every number in 0..entries.size { result[number].at == entries[number].at }
+
   if entries.is_empty() or events.is_empty() { return entries }
   (rest, last) = (entries[..entries.size - 1], entries[entries.size - 1])
   if not is_start(last) { return revised(rest, events) + [last] }
@@ -31,6 +34,12 @@ spec fn applied(entries: [Entry], outcome: Outcome) -> [Entry] {
 
 spec fn others_are_alone(before: History, after: History, address: Str) -> Bool {
   every key: RowKey { key.0 == address or after.row(key) == before.row(key) }
+}
+
+spec fn keeps_dates(before: History, after: History) -> Bool {
+  every key: RowKey {
+    if before.row(key) is some(was) { after.row(key) is some(now) and now.at == was.at }
+  }
 }
 
 spec fn counts(inverter: Inverter) -> (Int, Int, Int, Int) {
@@ -112,6 +121,24 @@ spec fn is_step(before: Tracker?, after: Tracker, outcome: Outcome) -> Bool {
 proof fn still_follows(before: Tracker, after: Tracker, outcome: Outcome, entries: [Entry]) {
   require follows(before, entries) and is_step(before, after, outcome)
   claim follows(after, applied(entries, outcome))
+
+  only_withdrawn_starts_go(entries, outcome.revised)
+}
+
+proof fn only_withdrawn_starts_go(entries: [Entry], events: [Event?]) {
+  require every event in events { event is none | some(:withdrawn) | some(:restart(_)) }
+  claim revised(entries, events).count(it => is_start(it))
+    >= entries.count(it => is_start(it)) - events.count(event => event is some(:withdrawn))
+  claim every number in 0..entries.size {
+    revised(entries, events)[number].event is not :already_running
+      or entries[number].event is :already_running
+  }
+
+  if entries.is_empty() or events.is_empty() { return }
+  (rest, last) = (entries[..entries.size - 1], entries[entries.size - 1])
+  prove entries == rest + [last]
+  prove events == [events[0]] + events[1..]
+  only_withdrawn_starts_go(rest, if is_start(last) { events[1..] } else { events })
 }
 
 proof fn other_stays_in_step(before: State, after: State, address: Str) {

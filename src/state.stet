@@ -121,6 +121,7 @@ pub inline fn State.record(edit self, arrival: Arrival, quotas: Quotas = Quotas 
   }
 
   claim others_are_alone(old @history, @history, arrival.inverter)
+  claim keeps_dates(old @history, @history)
 
   Arrival { inverter: address, at, ticks, summary, .. } = arrival
   if not @inverters.has(address) and @inverters.size() >= quotas.inverters { return false }
@@ -196,6 +197,7 @@ inline fn write(edit history: History, address: Str, edit inverter: Inverter, ou
   }
 
   claim others_are_alone(old history, history, address)
+  claim keeps_dates(old history, history)
 
   revise_starts(edit history, address, edit inverter, outcome.revised)
   append(edit history, address, edit inverter, outcome.added)
@@ -216,18 +218,37 @@ inline fn revise_starts(
   }
 
   claim others_are_alone(old history, history, address)
+  claim keeps_dates(old history, history)
 
   var number = inverter.entries, done = 0
   while done < events.size {
+    invariant 0 <= number <= inverter.entries == before.size and 0 <= done <= events.size
+    invariant others_are_alone(old history, history, address)
+    invariant keeps_dates(old history, history)
+    invariant if was_counted { counts_match(history, address, inverter) }
+    invariant log(history, address, inverter.entries)[..number] == before[..number]
+    invariant revised(before, events)
+      == revised(before[..number], events[done..])
+        + log(history, address, inverter.entries)[number..]
+    invariant if before.count(it => is_start(it)) >= events.size {
+      before[..number].count(it => is_start(it)) >= events.size - done
+    }
+
+    spec so_far = log(history, address, inverter.entries)
     if number == 0 { panic("every run's start is in the history") }
     number -= 1
     entry = history.get((address, number)) else panic("history is never removed")
+    prove entry == so_far[number] == before[number]
+    prove before[..number + 1] == before[..number] + [entry]
+    prove so_far[number..] == [entry] + so_far[number + 1..]
     if entry.event is not :restart(_) | :already_running { continue }
 
     if events[done] is some(event) {
       inverter.tally(entry.event, -1)
       inverter.tally(event, 1)
       history.put((address, number), Entry { ..entry, event })
+      prove log(history, address, inverter.entries)
+        == so_far.with_item_at(number, Entry { ..entry, event })
     }
 
     done += 1
@@ -243,8 +264,10 @@ inline fn append(edit history: History, address: Str, edit inverter: Inverter, e
   }
 
   claim others_are_alone(old history, history, address)
+  claim keeps_dates(old history, history)
 
   for done, entry in entries {
+    invariant keeps_dates(old history, history)
     invariant if was_counted {
       counts_match(history, address, inverter)
         and log(history, address, inverter.entries) == before + entries[..done]

@@ -206,6 +206,8 @@ fn Run.may_hide_a_reset_in(self, trap: Sighting) -> Bool {
 }
 
 fn Tracker.shows_a_false_restart(self, trap: Sighting) -> Bool {
+  claim result == any back in 0..@earlier.size { @is_false_restart(back, trap) }
+
   for back in 0..@earlier.size {
     if @is_false_restart(back, trap) { return true }
   }
@@ -220,7 +222,7 @@ fn Tracker.is_false_restart(self, back: Size, trap: Sighting) -> Bool {
   require back < @earlier.size
 
   run = @run_at(back)
-  trap.surely_began_before(run.started)
+  trap.surely_began_before(min(run.started, @run.started))
     and not run.may_have_overtaken(trap)
     and (run.may_be_stale or not run.counter.fits(trap, max_delay))
     and @earlier[back..].any(older => older.ran_past(run.started, trap))
@@ -444,8 +446,21 @@ fn Tracker.forget_ended_runs(edit self) {
 // Returns what becomes of each start that could be withdrawn. The current one may stand though some
 // before it don't, since a real restart can overtake the trap.
 fn Tracker.withdraw_false_restarts(edit self, trap: Sighting) -> List<Event?> {
+  claim result.size == old @earlier.size and @latest == old @latest and @rival == old @rival
+  claim every back in 0..result.size {
+    result[back] == if (old self).is_false_restart(back, trap) { some(:withdrawn) } else { none }
+  }
+
+  claim @earlier.size + result.count(event => event is some(:withdrawn)) == old @earlier.size
+
   var revised = List<Event?>(), standing = List<Run>()
   for back in 0..@earlier.size {
+    invariant revised.size == back
+    invariant standing.size + revised.count(event => event is some(:withdrawn)) == back
+    invariant every done in 0..back {
+      revised[done] == if @is_false_restart(done, trap) { some(:withdrawn) } else { none }
+    }
+
     if @is_false_restart(back, trap) {
       revised.push(:withdrawn)
     } else {
