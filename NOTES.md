@@ -1,12 +1,7 @@
 # Notes
 
 ## Open questions
-- **Does a warm start that leaves the timestamp running count as a restart?** The spec says that the timestamp counts from the last initialization, but some devices don't reset it on a warm start. For now it's shown as doubtful, and isn't counted.
-- **Should a second restart within 30 s be counted on timing alone?** A late trap followed by a steady delay looks just the same. So rules 2 and 3 can't both be met there, and rule 5 decides: it's shown as doubtful, and isn't counted, unless it sends a start trap that isn't a copy and whose timestamp hasn't gone up. That exception counts one start twice if an inverter sends two different start traps for it, and the first comes over 2 s after the second.
-- **Can the machine's date be set forward while the collector is stopped?** That looks like time passing, so an inverter that had been up for less than the difference gets a false restart, against rule 3. The alternative is to doubt every unannounced restart that spans a stop of the collector.
-- **Does every inverter put an address of its own in its traps?** Two that give the same address share one history, which fills with false entries. They could be told apart by their senders, but not behind a gateway.
-- **Is everyone on the site's network, and on the collector's machine, trusted?** The spec names no community, so every one is accepted. A sender can forge restarts, use up the 10,000 places for good, or fill the disk: an inverter's traps can take 260 MB, and its history has no limit. Any local user can read the history.
-- **Should the collector carry on past a damaged file?** Once an inverter's oldest kept trap can't be read, it can't be pushed out, so that inverter's new traps are discarded and logged until the data is restored.
+- **Should copies be withdrawn if their run was never heard of in time?** If the first trap to show a start is itself over 30 s late, the running timestamp later matches no known run. A real boot loop and then a jump of the counter look just the same. For now it's shown as a jump, and the copies stay counted, which falls short of rule 7.
 
 ## What must always hold
 1. No packet crashes the collector or makes it read past the packet's end, whatever its lengths claim.
@@ -20,6 +15,11 @@
 9. No entry of a history is removed or redated, and the counts always agree with it.
 
 ## Other rules
+- A warm start whose timestamp runs on is doubtful, and so is a second restart within 30 s on timing alone. A new start trap whose timestamp hasn't gone up still counts, though reordering can fool that.
+- The machine's date has to be right when the collector starts.
+- Each inverter has to give an agent address of its own, or 0.0.0.0.
+- The site's network and the collector's machine are trusted, and every community is accepted.
+- Damaged data has to be restored from a backup.
 - An inverter is known by the agent address in its traps, or by the sender's address if that's 0.0.0.0. One that changes its address starts a new history.
 - The start before an inverter's first trap only counts as a restart if it's announced. Its time supposes that the counter hadn't yet rolled over.
 - A start trap only announces its run if its timestamp is 10 minutes or less, or it's a cold start and the first that's heard of that run. A warm start with a greater timestamp always leaves a doubt.
