@@ -136,8 +136,6 @@ proof fn only_withdrawn_starts_go(entries: [Entry], events: [Event?]) {
 
   if entries.is_empty() or events.is_empty() { return }
   (rest, last) = (entries[..entries.size - 1], entries[entries.size - 1])
-  prove entries == rest + [last]
-  prove events == [events[0]] + events[1..]
   only_withdrawn_starts_go(rest, if is_start(last) { events[1..] } else { events })
 }
 

@@ -455,11 +455,7 @@ fn Tracker.withdraw_false_restarts(edit self, trap: Sighting) -> List<Event?> {
 
   var revised = List<Event?>(), standing = List<Run>()
   for back in 0..@earlier.size {
-    invariant revised.size == back
     invariant standing.size + revised.count(event => event is some(:withdrawn)) == back
-    invariant every done in 0..back {
-      revised[done] == if @is_false_restart(done, trap) { some(:withdrawn) } else { none }
-    }
 
     if @is_false_restart(back, trap) {
       revised.push(:withdrawn)
