@@ -1,7 +1,7 @@
 # Notes
 
 ## Open questions
-- **Should copies be withdrawn if their run was never heard of in time?** If the first trap to show a start is itself over 30 s late, the running timestamp later matches no known run. A real boot loop and then a jump of the counter look just the same. For now it's shown as a jump, and the copies stay counted, which falls short of rule 7.
+None.
 
 ## What must always hold
 1. No packet crashes the collector or makes it read past the packet's end, whatever its lengths claim.
@@ -10,9 +10,12 @@
 4. An inverter's history never runs backward, whatever its timestamps or the collector's clock do.
 5. When a trap leaves it unclear whether an inverter restarted, the collector says so.
 6. What I've seen in the history is still there after the collector crashes or is restarted.
-7. Once an inverter's timestamp shows that it kept running, copies of its traps from that run leave no restart counted, up to 32 in a row.
+7. Once an inverter's timestamp shows that it kept running, copies of its traps from that run leave no restart counted, up to 32 in a row. That's only for a run that was heard of in time. If the first trap to show its start was itself over 30 s late, the copies stay counted, and a jump of the counter is shown.
 8. A restart that really happened is never withdrawn because of a trap that's within the tolerances.
 9. No entry of a history is removed or redated, and the counts always agree with it.
+10. A report agrees with the histories as they stood at one moment. Each restart that it takes in is counted once, either as alone or in one "together" group.
+11. The restarts and doubts of two adjoining periods add up to those of the whole.
+12. A report changes nothing that's saved, and traps are still collected while it runs.
 
 ## Other rules
 - A warm start whose timestamp runs on is doubtful, and so is a second restart within 30 s on timing alone. A new start trap whose timestamp hasn't gone up still counts, though reordering can fool that.
@@ -37,3 +40,5 @@
 - A trap is discarded if it can't be saved, with no second try after a failed write, or if 4,096 datagrams or 2 MiB are already waiting to be. The counts of discards start again with the collector.
 - The community is never saved or shown, and nothing is ever sent to an inverter.
 - A datagram with an indefinite length, a constructed value or bytes after its end is discarded. A value of an unknown type is kept in hex, and an unsigned number may lack its leading zero byte.
+- `inverters` and `report` put addresses in numeric order, IPv4 first.
+- A report's times have to be written just as `history` shows them, or as a date. An offset, a fraction, a leap second and 24:00 are bad options. Hours that end at midnight end with 00:00.
