@@ -48,6 +48,16 @@ test "traps are kept under their agent's address, or else their sender's" {
   })
 }
 
+test "inverters are listed in the numeric order of their addresses" {
+  with_collector(() => {
+    agents: List<List<u8>> = [[10, 0, 1, 1], [10, 0, 0, 10], [9, 100, 100, 100], [10, 0, 0, 2]]
+    for agent in agents { send(Packet { agent }.bytes()) }
+
+    expect request("inverters").lines().map(line => line.cut(' ').0)
+      == ["9.100.100.100", "10.0.0.2", "10.0.0.10", "10.0.1.1", "end"]
+  })
+}
+
 fn cold_start(ticks: Int) -> List<u8> { Packet { generic: 0, ticks }.bytes() }
 
 fn status(ticks: Int) -> List<u8> { Packet { ticks }.bytes() }

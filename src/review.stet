@@ -62,10 +62,19 @@ fn known_inverter(snapshot: State, address: Str) -> Text {
   key
 }
 
+// Numeric order, with IPv4 first.
+fn in_order(addresses: [Text]) -> List<Text> {
+  var parsed =
+    addresses.map(text => (addr.parse(text) else panic("a key is an address"), copy text))
+  parsed.sort_with((a, b) => a.0.is_before(b.0))
+  parsed.map(pair => pair.1)
+}
+
+expect in_order(["fe80::10", "10.0.1.1", "::1", "fe80::f", "10.0.0.10", "200.0.0.1", "10.0.0.9"])
+  == ["10.0.0.9", "10.0.0.10", "10.0.1.1", "200.0.0.1", "::1", "fe80::f", "fe80::10"]
+
 fn list_inverters(edit connection: listener.Connection, snapshot: State) {
-  var addresses = snapshot.inverters.all().keys()
-  addresses.sort_by(address => (address.size, address[..]))  // so that .9 comes before .10
-  for address in addresses {
+  for address in in_order(snapshot.inverters.all().keys()) {
     inverter = snapshot.inverters.get(address) else panic("its key is in the snapshot")
     connection.send("{show.inverter_line(address, inverter)}\n")
   }
