@@ -10,6 +10,7 @@ import server/saved_state_disk
 import ./arrival_clock { ArrivalClock }
 import ./ask
 import ./intake { Backlog, Discards, Inbox }
+import ./period { Period }
 import ./review
 import ./state { database }
 
@@ -26,6 +27,7 @@ type Command =
   | inverters  // list the inverters, with how often each has restarted
   | history(address: addr.Addr)  // list an inverter's restarts, and the doubtful cases
   | traps(address: addr.Addr)  // list an inverter's latest traps
+  | report(Period)  // sum up the whole site's restarts and doubts for a period
   | discarded  // count the datagrams that weren't kept, since the collector started
 
 data ServeOptions {
@@ -73,6 +75,7 @@ fn main() -> u8 {
     :inverters => ask.run(port, "inverters")
     :history(address) => ask.run(port, "history {address}")
     :traps(address) => ask.run(port, "traps {address}")
+    :report(period) => ask.run(port, "report {period.words()}")
     :discarded => ask.run(port, "discarded")
   }
 }

@@ -1,6 +1,8 @@
 // These tests run the real main on a simulated network, disk and clock.
+import addr
 import sim
 import tasks
+import time
 import server/scenarios {
   checkpoint, close, kill, move_clock, power_loss, run_command, send_sigterm, set_disk_fault, start,
   udp_connect_to, wait, write_bytes,
@@ -438,6 +440,8 @@ test "a long history is whole" {
     for number in 1..=101 {
       expect lines[number - 1].ends_with("restart {number}: cold start")
     }
+
+    expect report("2027-03-01").ends_with("total  restarts 101  doubts 0  inverters 1 of 1")
   })
 }
 
@@ -595,5 +599,129 @@ test "large datagrams can only take so much memory while they wait for the disk"
       end
 
       """
+  })
+}
+
+// ## The report
+
+// A time of day is on 2027-03-01.
+fn moment(text: Str) -> Moment {
+  time.parse(if text.has('T') { "{text}" } else { "2027-03-01T{text}Z" }) else panic("it's a time")
+}
+
+// A trap, and when it arrives.
+data Sent { at: Moment, packet: Packet }
+
+fn sent(address: Str, at: Str, generic: Int, timestamp: Duration) -> Sent {
+  agent = (addr.parse(address) else panic("it's an address")).bytes()
+  Sent { at: moment(at), packet: Packet { agent, generic, ticks: timestamp / 10ms } }
+}
+
+fn cold_starts(address: Str, arrivals: [Str]) -> List<Sent> {
+  arrivals.map(at => sent(address, at, 0, 1s))
+}
+
+// Each is known from one coldStart, which arrives a second after it.
+fn restarts(address: Str, times: [Str]) -> List<Sent> {
+  cold_starts(address, times).map(trap => Sent { ..trap, at: trap.at + 1s })
+}
+
+fn play(traps: [Sent]) {
+  for trap in traps.sorted_by(it => it.at) {
+    wait(max(trap.at + 200ms - Clock.now(), 0s), jumps: 2)
+    send(trap.packet.bytes())
+  }
+}
+
+// A new collector, which began on 2027-02-27 and has had these traps.
+fn with_site(traps: [Sent], scene: fn()) {
+  with_collector(() => {
+    send_sigterm()
+    move_clock(-48h)
+    start([])
+    play(traps)
+    scene()
+  })
+}
+
+// Leaves off the last newline.
+fn report(options: Str) -> Text {
+  run = run_command("report {options} --port 8090")
+  expect run.exit_code == 0 and run.stderr == ""
+  run.stdout.strip_suffix("\n") else panic("there's always a total")
+}
+
+fn small_site(times_of_10: [Str]) -> List<Sent> {
+  restarts("10.0.0.1", ["06:00:00", "10:00:00"])
+    + restarts("10.0.0.2", ["06:10:00", "10:00:30"])
+    + restarts("10.0.0.10", times_of_10)
+    + [sent("10.0.1.1", "2027-02-27T17:00:00Z", 6, 1h)]
+}
+
+fn site_with_groups() -> List<Sent> { small_site(["10:01:30", "13:00:00", "13:01:00", "13:03:00"]) }
+
+test "a report has no group if the restarts are a second too far apart" {
+  with_site(small_site(["10:01:31", "13:00:00", "13:01:00", "13:03:01"]), () => {
+    expect report("2027-03-01") == """
+      10.0.0.10        restarts 4  alone 4  doubts 0
+      10.0.0.1         restarts 2  alone 2  doubts 0
+      10.0.0.2         restarts 2  alone 2  doubts 0
+      10.0.1.1         silent since 2027-02-27T17:00:00Z
+      total  restarts 8  doubts 0  inverters 3 of 4
+      """
+  })
+}
+
+test "what a report's period or hours leave out plays no part in it" {
+  with_site(site_with_groups(), () => {
+    expect report("2027-03-01T10:00:30Z 2027-03-01T13:03:00Z") == """
+      10.0.0.10        restarts 3  alone 3  doubts 0
+      10.0.0.2         restarts 1  alone 1  doubts 0
+      10.0.0.1         silent since 2027-03-01T10:00:01Z
+      10.0.1.1         silent since 2027-02-27T17:00:00Z
+      total  restarts 4  doubts 0  inverters 2 of 4
+      """
+    expect report("2027-02-27 --hours 13:01-06:10") == """
+      10.0.0.10        restarts 2  alone 2  doubts 0
+      10.0.0.1         restarts 1  alone 1  doubts 0
+      total  restarts 3  doubts 0  inverters 2 of 4
+      """
+  })
+}
+
+test "a report lists an inverter that has only an open doubt, if that's in the period" {
+  with_site([sent("10.0.0.1", "10:00:00", 6, 1h), sent("10.0.0.1", "10:01:00", 6, 5h)], () => {
+    expect request("history 10.0.0.1").ends_with("later traps may settle this\nend\n")
+    expect report("2027-03-01T10:01:00Z") == """
+      10.0.0.1         restarts 0  alone 0  doubts 1
+      total  restarts 0  doubts 1  inverters 1 of 1
+      """
+    expect report("2027-03-01 2027-03-01T10:01:00Z")
+      == "total  restarts 0  doubts 0  inverters 0 of 1"
+  })
+}
+
+test "a report of an empty site has just its total, and none comes without a collector" {
+  with_collector(() => {
+    expect report("2027-03-01") == "total  restarts 0  doubts 0  inverters 0 of 0"
+    expect request("report soon") == "error: unknown request\n"
+
+    send_sigterm()
+    run = run_command("report 2027-03-01 --port 8090")
+    expect run.exit_code == 1 and run.stdout == ""
+  })
+}
+
+test "a bad option gets a message and no report" {
+  options = each(
+    "",
+    "2027-02-30",
+    "2027-03-01 2027-03-01",
+    "2027-03-01 --hours 09:00-09:00",
+    "2027-03-01 --hours 09:00-25:00",
+  )
+  with_collector(() => {
+    run = run_command("report {options} --port 8090")
+    expect run.exit_code == 2 and run.stdout == "" and run.stderr != ""
   })
 }

@@ -1,11 +1,16 @@
 // The review port. A client sends one request as a line, and gets lines of text back. The last of
 // them is "end", or else begins with "error: ".
 import addr
+import cores
 import error
 import net
+import tasks
 import server/listener
 import server/store
+import ./history { Entry }
 import ./intake { Discards }
+import ./period { Period }
+import ./report { Activity, Report }
 import ./show
 import ./state { State, database }
 
@@ -44,12 +49,17 @@ pub fn send_goodbye(_socket: net.Conn, _reason: listener.EndReason) {}
 
 fn respond(edit connection: listener.Connection, request: Str) {
   snapshot = database.state()
-  match request.words().list() {
+  words = request.words().list()
+  match words {
     ["inverters"] => list_inverters(edit connection, snapshot)
     ["history", address] => {
       list_history(edit connection, snapshot, known_inverter(snapshot, address))
     }
     ["traps", address] => list_traps(edit connection, snapshot, known_inverter(snapshot, address))
+    ["report", ..] => {
+      asked = period.from_words(words[1..]) else fail Refusal.unknown_request
+      send_report(edit connection, snapshot, asked)
+    }
     ["discarded"] => for line in Discards.lines() { connection.send("{line}\n") }
     else => fail Refusal.unknown_request
   }
@@ -80,15 +90,17 @@ fn list_inverters(edit connection: listener.Connection, snapshot: State) {
   }
 }
 
+fn read_entries(snapshot: Frozen<State>, address: Str, start: Int) -> List<Entry> {
+  store.read_state(copy snapshot, state => {
+    state.history.all().under(address).from((address, start)).limit(entries_per_read).values()
+  })
+}
+
 fn list_history(edit connection: listener.Connection, snapshot: Frozen<State>, address: Str) {
   inverter = snapshot.inverters.get(address) else panic("the inverter is known")
   var restarts = 0
   for start in 0..inverter.entries by entries_per_read {
-    entries = store.read_state(copy snapshot, state => {
-      state.history.all().under(address).from((address, start)).limit(entries_per_read).values()
-    })
-
-    for entry in entries {
+    for entry in read_entries(snapshot, address, start) {
       if entry.event is :restart(_) { restarts += 1 }
       connection.send("{show.entry_line(entry, restarts)}\n")
     }
@@ -114,4 +126,25 @@ fn list_traps(edit connection: listener.Connection, snapshot: Frozen<State>, add
 
     if rows.size < traps_per_read { return }
   }
+}
+
+// Traps are timed as they're received, on this same core. So the reading gives way to them often,
+// and the sorting is done elsewhere. Either is only cut short by a shutdown.
+fn send_report(edit connection: listener.Connection, snapshot: Frozen<State>, period: Period) {
+  site = in_order(snapshot.inverters.all().keys()).map(it => read_activity(snapshot, it, period))
+  lines = cores.compute(() => show.report_lines(site, Report(site, period)))
+    else fail listener.EndReason.aborted
+  for line in lines { connection.send("{line}\n") }
+}
+
+fn read_activity(snapshot: Frozen<State>, address: Str, period: Period) -> Activity {
+  inverter = snapshot.inverters.get(address) else panic("its key is in the snapshot")
+  var activity = Activity { address, heard: inverter.heard }
+  for start in 0..inverter.entries by entries_per_read {
+    if not tasks.yield_now() { fail listener.EndReason.aborted }
+    activity.take_in(read_entries(snapshot, address, start), period)
+  }
+
+  if inverter.tracker.open_doubt() is some(doubt) { activity.take_in([doubt], period) }
+  activity
 }

@@ -1,6 +1,7 @@
 // The text of the listings.
 import time
 import ./history { Entry }
+import ./report { Activity, Report }
 import ./state { Inverter, StoredTrap }
 import ./tracker { Verdict }
 
@@ -17,11 +18,13 @@ fn uptime(duration: Duration) -> Text {
 expect uptime(0s) == "0d 00:00:00.00"
 expect uptime(10ms * 4_294_967_295) == "497d 02:27:52.95"
 
+fn about(address: Str, text: Str) -> Text { "{address.pad_end(15)}  {text}" }
+
 pub fn inverter_line(address: Str, inverter: Inverter) -> Text {
   doubts = inverter.doubts + (if inverter.tracker.open_doubt() is none { 0 } else { 1 })
   counts = "restarts {inverter.restarts}  doubts {doubts}  traps {inverter.traps}"
   started = date(inverter.tracker.run.started)
-  "{address.pad_end(15)}  up since {started}  last heard {date(inverter.heard)}  {counts}"
+  about(address, "up since {started}  last heard {date(inverter.heard)}  {counts}")
 }
 
 // `restarts` counts the restarts up to this entry, and including it.
@@ -58,4 +61,21 @@ table label(verdict: Verdict) -> Str {
 pub fn trap_line(trap: StoredTrap) -> Text {
   timestamp = uptime(10ms * trap.ticks).pad_start(16)
   "{date(trap.arrived)}  {timestamp}  {label(trap.verdict).pad_end(12)}  {trap.summary}"
+}
+
+pub fn report_lines(site: [Activity], report: Report) -> List<Text> {
+  var lines = List<Text>()
+  for tally in report.tallies {
+    counts = "restarts {tally.restarts}  alone {tally.alone}  doubts {tally.doubts}"
+    lines.push(about(site[tally.inverter].address, counts))
+  }
+
+  for inverter in report.silent {
+    lines.push(about(site[inverter].address, "silent since {date(site[inverter].heard)}"))
+  }
+
+  (restarts, doubts) = (report.tallies.sum(it => it.restarts), report.tallies.sum(it => it.doubts))
+  listed = "{report.tallies.size} of {site.size}"
+  lines.push("total  restarts {restarts}  doubts {doubts}  inverters {listed}")
+  lines
 }
