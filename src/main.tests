@@ -660,6 +660,33 @@ fn small_site(times_of_10: [Str]) -> List<Sent> {
 
 fn site_with_groups() -> List<Sent> { small_site(["10:01:30", "13:00:00", "13:01:00", "13:03:00"]) }
 
+test "inverters that restart one after another are together, and ten of them are named" {
+  (size, more) = each((10, ""), (11, " and 1 more"), (12, " and 2 more"))
+  var traps = List<Sent>(), tallies = ""
+  for number in 1..=size {
+    address = "10.0.0.{number}"
+    traps += restarts(address, ["10:{(number - 1).zero_pad(2)}:00"])
+    tallies.add("{address.pad_end(15)}  restarts 1  alone 0  doubts 0\n")
+  }
+
+  with_site(traps, () => {
+    expect report("2027-03-01") == """
+      {tallies}2027-03-01T10:00:00Z  together: {size} inverters until 2027-03-01T10:{(size - 1).zero_pad(2)}:00Z: 10.0.0.1 10.0.0.2 10.0.0.3 10.0.0.4 10.0.0.5 10.0.0.6 10.0.0.7 10.0.0.8 10.0.0.9 10.0.0.10{more}
+      total  restarts {size}  doubts 0  inverters {size} of {size}
+      """
+  })
+}
+
+test "the gap between restarts is measured to the second, as the histories show them" {
+  traps = restarts("10.0.0.3", ["10:00:00"])
+    + restarts("10.0.0.2", ["10:01:00.6"])
+    + restarts("10.0.0.1", ["10:01:30"])
+  with_site(traps, () => {
+    expect report("2027-03-01").lines()[3]
+      == "2027-03-01T10:00:00Z  together: 3 inverters until 2027-03-01T10:01:30Z: 10.0.0.1 10.0.0.2 10.0.0.3"
+  })
+}
+
 test "a report has no group if the restarts are a second too far apart" {
   with_site(small_site(["10:01:31", "13:00:00", "13:01:00", "13:03:01"]), () => {
     expect report("2027-03-01") == """

@@ -1,7 +1,7 @@
 // The text of the listings.
 import time
 import ./history { Entry }
-import ./report { Activity, Report }
+import ./report { Activity, Group, Report, inverters_of }
 import ./state { Inverter, StoredTrap }
 import ./tracker { Verdict }
 
@@ -70,6 +70,8 @@ pub fn report_lines(site: [Activity], report: Report) -> List<Text> {
     lines.push(about(site[tally.inverter].address, counts))
   }
 
+  for group in report.groups { lines.push(group_line(site, group)) }
+
   for inverter in report.silent {
     lines.push(about(site[inverter].address, "silent since {date(site[inverter].heard)}"))
   }
@@ -78,4 +80,15 @@ pub fn report_lines(site: [Activity], report: Report) -> List<Text> {
   listed = "{report.tallies.size} of {site.size}"
   lines.push("total  restarts {restarts}  doubts {doubts}  inverters {listed}")
   lines
+}
+
+const max_names = 10
+
+fn group_line(site: [Activity], group: Group) -> Text {
+  inverters = inverters_of(group.restarts)
+  var names = inverters.first_items(max_names).map(inverter => site[inverter].address).join(" ")
+  if inverters.size > max_names { names.add(" and {inverters.size - max_names} more") }
+
+  (first, last) = (group.restarts[0], group.restarts[group.restarts.size - 1])
+  "{date(first.at)}  together: {inverters.size} inverters until {date(last.at)}: {names}"
 }
