@@ -660,6 +660,84 @@ fn small_site(times_of_10: [Str]) -> List<Sent> {
 
 fn site_with_groups() -> List<Sent> { small_site(["10:01:30", "13:00:00", "13:01:00", "13:03:00"]) }
 
+test "a report has its inverters, its groups, the silent ones and the total" {
+  with_site(site_with_groups(), () => {
+    expect request("inverters").lines().map(line => line.cut(' ').0)
+      == ["10.0.0.1", "10.0.0.2", "10.0.0.10", "10.0.1.1", "end"]
+    expect report("2027-03-01 2027-03-02 --hours 09:00-16:00") == """
+      10.0.0.10        restarts 4  alone 3  doubts 0
+      10.0.0.1         restarts 1  alone 0  doubts 0
+      10.0.0.2         restarts 1  alone 0  doubts 0
+      2027-03-01T10:00:00Z  together: 3 inverters until 2027-03-01T10:01:30Z: 10.0.0.1 10.0.0.2 10.0.0.10
+      2027-03-01T13:00:00Z  loop: 3 restarts until 2027-03-01T13:03:00Z: 10.0.0.10
+      10.0.1.1         silent since 2027-02-27T17:00:00Z
+      total  restarts 6  doubts 0  inverters 3 of 4
+      """
+  })
+}
+
+test "restarts that are withdrawn leave the report, and stay out of it after a crash" {
+  with_site(cold_starts("10.0.0.1", ["10:00:01", "10:00:36", "10:01:11"]), () => {
+    expect report("2027-03-01") == """
+      10.0.0.1         restarts 3  alone 3  doubts 0
+      2027-03-01T10:00:00Z  loop: 3 restarts until 2027-03-01T10:01:10Z: 10.0.0.1
+      total  restarts 3  doubts 0  inverters 1 of 1
+      """
+
+    play([sent("10.0.0.1", "10:02:00", 6, 120s)])
+    shown = report("2027-03-01")
+    expect shown == """
+      10.0.0.1         restarts 1  alone 1  doubts 0
+      total  restarts 1  doubts 0  inverters 1 of 1
+      """
+
+    kill()
+    start([])
+    expect report("2027-03-01") == shown
+  })
+}
+
+test "a report counts saved and open doubts, but not the start before a first trap" {
+  arrivals: List<Str> = ["10:00:01", "10:00:21", "10:00:41", "10:01:01", "10:01:21", "10:01:41"]
+  with_site(cold_starts("10.0.0.1", arrivals) + [sent("10.0.0.2", "10:00:00", 6, 1h)], () => {
+    expect request("history 10.0.0.1").ends_with("later traps may settle this\nend\n")
+    expect report("2027-03-01") == """
+      10.0.0.1         restarts 3  alone 3  doubts 3
+      2027-03-01T10:00:00Z  loop: 3 restarts until 2027-03-01T10:01:20Z: 10.0.0.1
+      total  restarts 3  doubts 3  inverters 1 of 2
+      """
+  })
+}
+
+test "two inverters aren't together, however often they restart" {
+  times: List<Str> = ["10:00:00", "10:01:00", "10:02:00"]
+  with_site(restarts("10.0.1.1", times) + restarts("10.0.0.10", times), () => {
+    expect report("2027-03-01") == """
+      10.0.0.10        restarts 3  alone 3  doubts 0
+      10.0.1.1         restarts 3  alone 3  doubts 0
+      2027-03-01T10:00:00Z  loop: 3 restarts until 2027-03-01T10:02:00Z: 10.0.0.10
+      2027-03-01T10:00:00Z  loop: 3 restarts until 2027-03-01T10:02:00Z: 10.0.1.1
+      total  restarts 6  doubts 0  inverters 2 of 2
+      """
+  })
+}
+
+test "a restart can be in both kinds of group, and on a tie the loop comes second" {
+  traps = restarts("10.0.0.1", ["10:00:00", "10:01:00", "10:03:00"])
+    + restarts("10.0.0.2", ["10:00:00.5"])
+    + restarts("10.0.0.3", ["10:00:30"])
+  with_site(traps, () => {
+    expect report("2027-03-01") == """
+      10.0.0.1         restarts 3  alone 1  doubts 0
+      10.0.0.2         restarts 1  alone 0  doubts 0
+      10.0.0.3         restarts 1  alone 0  doubts 0
+      2027-03-01T10:00:00Z  together: 3 inverters until 2027-03-01T10:01:00Z: 10.0.0.1 10.0.0.2 10.0.0.3
+      2027-03-01T10:00:00Z  loop: 3 restarts until 2027-03-01T10:03:00Z: 10.0.0.1
+      total  restarts 5  doubts 0  inverters 3 of 3
+      """
+  })
+}
+
 test "inverters that restart one after another are together, and ten of them are named" {
   (size, more) = each((10, ""), (11, " and 1 more"), (12, " and 2 more"))
   var traps = List<Sent>(), tallies = ""

@@ -6,6 +6,10 @@ import ./period { Period }
 const together_gap = 60s
 const together_size = 3
 
+// One inverter's restarts are a loop if they're this close, and there are at least this many.
+const loop_gap = 120s
+const loop_size = 3
+
 // What a period takes in of one inverter's history. The restarts are oldest first, and to the
 // second.
 pub data Activity { address: Text, heard: Moment, restarts: List<Moment> = [], doubts: Size = 0 }
@@ -29,13 +33,18 @@ pub data Tally { inverter: Position, restarts: Size, alone: Size, doubts: Size }
 
 pub data Restart { at: Moment, inverter: Position }
 
+pub type Kind = together | boot_loop
+
 // Its restarts are in time order.
-pub data Group { restarts: List<Restart> }
+pub data Group { kind: Kind, restarts: List<Restart> }
 
 pub data Report { tallies: List<Tally>, groups: List<Group>, silent: List<Position> }
 
 pub fn Report.new(site: [Activity], period: Period) -> Report {
-  (groups, alone) = find_together(timeline(site), site.size)
+  (together, alone) = find_together(timeline(site), site.size)
+
+  // The sort is stable, so on a tie "together" comes first, and then the loops by address.
+  groups = (together + find_loops(site)).sorted_by(group => group.restarts[0].at)
 
   var silent = List<Position>()
   for inverter, activity in site {
@@ -45,12 +54,14 @@ pub fn Report.new(site: [Activity], period: Period) -> Report {
   Report { tallies: rank(site, alone), groups, silent }
 }
 
+fn restarts_of(site: [Activity], inverter: Position) -> List<Restart> {
+  site[inverter].restarts.map(at => Restart { at, inverter })
+}
+
 // The whole site's restarts, in time order.
 fn timeline(site: [Activity]) -> List<Restart> {
   var restarts = List<Restart>()
-  for inverter, activity in site {
-    restarts.append(activity.restarts.map(at => Restart { at, inverter }))
-  }
+  for inverter in 0..site.size { restarts.append(restarts_of(site, inverter)) }
 
   restarts.sort_by_int(restart => restart.at.seconds())
   restarts
@@ -61,13 +72,24 @@ fn find_together(restarts: [Restart], site_size: Size) -> (List<Group>, List<Siz
   var groups = List<Group>(), alone = List.filled(site_size, Size(0))
   for piece in cut(restarts, together_gap) {
     if inverters_of(piece).size >= together_size {
-      groups.push(Group { restarts: piece })
+      groups.push(Group { kind: :together, restarts: piece })
     } else {
       for restart in piece { alone[restart.inverter] += 1 }
     }
   }
 
   (groups, alone)
+}
+
+fn find_loops(site: [Activity]) -> List<Group> {
+  var loops = List<Group>()
+  for inverter in 0..site.size {
+    for piece in cut(restarts_of(site, inverter), loop_gap) {
+      if piece.size >= loop_size { loops.push(Group { kind: :boot_loop, restarts: piece }) }
+    }
+  }
+
+  loops
 }
 
 // Cuts wherever two neighbors are further apart than the gap.

@@ -89,6 +89,11 @@ fn group_line(site: [Activity], group: Group) -> Text {
   var names = inverters.first_items(max_names).map(inverter => site[inverter].address).join(" ")
   if inverters.size > max_names { names.add(" and {inverters.size - max_names} more") }
 
+  what = match group.kind {
+    :together => "together: {inverters.size} inverters"
+    :boot_loop => "loop: {group.restarts.size} restarts"
+  }
+
   (first, last) = (group.restarts[0], group.restarts[group.restarts.size - 1])
-  "{date(first.at)}  together: {inverters.size} inverters until {date(last.at)}: {names}"
+  "{date(first.at)}  {what} until {date(last.at)}: {names}"
 }
