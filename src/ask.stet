@@ -6,9 +6,22 @@ import server/listener
 // A trap of 64 KB can take about four times that to describe.
 const max_line_size = 1 << 20
 
-// Prints the reply, and returns the exit code.
-pub fn run(port: net.Port, request: Str) -> u8 {
-  refusal = relay(port, request) catch e {
+// Prints the reply as it comes, and returns the exit code.
+pub fn run(port: net.Port, request: Str) -> u8 { ask(port, request, line => Console.print(line)) }
+
+// Prints nothing unless the whole reply comes, so that a report that failed never shows a total.
+pub fn run_whole(port: net.Port, request: Str) -> u8 {
+  var lines = List<Text>()
+  code = ask(port, request, line => lines.push(line))
+  if code == 0 {
+    for line in lines { Console.print(line) }
+  }
+
+  code
+}
+
+fn ask(port: net.Port, request: Str, on_line: fn(Str)) -> u8 {
+  refusal = relay(port, request, on_line) catch e {
     return io.report(1, "collector: no whole reply from the review port, {port}: {e}")
   }
 
@@ -16,7 +29,7 @@ pub fn run(port: net.Port, request: Str) -> u8 {
 }
 
 // Returns the collector's message if it refused.
-fn relay(port: net.Port, request: Str) -> Text? {
+fn relay(port: net.Port, request: Str, on_line: fn(Str)) -> Text? {
   socket = net.connect("127.0.0.1", port)
   var connection = listener.wrap_outgoing(socket.id(), 30s)
   connection.send("{request}\n")
@@ -24,6 +37,6 @@ fn relay(port: net.Port, request: Str) -> Text? {
     line = connection.read_line(max_line_size).utf8_lossy()
     if line == "end" { return none }
     if line.strip_prefix("error: ") is some(message) { return message }
-    Console.print(line)
+    on_line(line)
   }
 }

@@ -75,7 +75,7 @@ fn main() -> u8 {
     :inverters => ask.run(port, "inverters")
     :history(address) => ask.run(port, "history {address}")
     :traps(address) => ask.run(port, "traps {address}")
-    :report(period) => ask.run(port, "report {period.words()}")
+    :report(period) => ask.run_whole(port, "report {period.words()}")
     :discarded => ask.run(port, "discarded")
   }
 }

@@ -830,3 +830,61 @@ test "a bad option gets a message and no report" {
     expect run.exit_code == 2 and run.stdout == "" and run.stderr != ""
   })
 }
+
+test "a report writes nothing" {
+  with_site(site_with_groups(), () => {
+    writes = scenarios.count_writes_containing("")
+    expect report("2027-03-01").contains("total  restarts 8")
+    expect writes > 0 and scenarios.count_writes_containing("") == writes
+  })
+}
+
+test "reports that race with traps each show one moment, and every trap is collected" {
+  // The first inverter to be read is the first to change, so a report that mixed two moments would
+  // have the last one's restart without the first one's withdrawal.
+  moments: List<Str> = [
+    """
+      10.0.0.1         restarts 2  alone 2  doubts 0
+      total  restarts 2  doubts 0  inverters 1 of 2
+      """,
+    """
+      10.0.0.1         restarts 1  alone 1  doubts 0
+      total  restarts 1  doubts 0  inverters 1 of 2
+      """,
+    """
+      10.0.0.1         restarts 1  alone 1  doubts 0
+      10.0.0.2         restarts 1  alone 1  doubts 0
+      total  restarts 2  doubts 0  inverters 2 of 2
+      """,
+  ]
+  traps = cold_starts("10.0.0.1", ["10:00:01", "10:01:01"]) + [sent("10.0.0.2", "10:00:00", 6, 1h)]
+  with_site(traps, () => {
+    wait(1m)
+    racers = [sent("10.0.0.1", "10:02:01", 6, 121s), sent("10.0.0.2", "10:02:01", 0, 1s)]
+    _ = simulate(
+      only: [],
+      () => tasks.all(
+        () => for racer in racers { _ = write_bytes("network", racer.packet.bytes(), 0s) },
+        () => tasks.map_index(2, _ => { expect moments.has(report("2027-03-01")) }),
+      ),
+    )
+
+    wait(1s)
+    expect report("2027-03-01") == moments[2]
+  })
+}
+
+test "whatever fails, a report is whole, or else prints nothing and exits with 1" {
+  with_site(site_with_groups(), () => {
+    whole = "{report("2027-03-01")}\n"
+    simulate(() => {
+      run = run_command("report 2027-03-01 --port 8090")
+      if run.exit_code == 0 {
+        expect run.stdout == whole
+      } else {
+        // A simulated crash kills the command along with the collector, before it can say anything.
+        expect run.stdout == "" and run.exit_code == if run.stderr == "" { 137 } else { 1 }
+      }
+    })
+  })
+}
