@@ -125,6 +125,10 @@ def check_full_site():
     assert total("restarts") == before + MAX_INVERTERS - 5
     assert "1  there's no room for another inverter" in ask("discarded")
 
+    last = ask("report", "2000-01-01")[-1]
+    assert last.startswith(f"total  restarts {total('restarts')}  doubts {total('doubts')}  ")
+    assert last.endswith(f" of {MAX_INVERTERS}")
+
 
 def with_text(agent, text):
     return trap(agent, 6, 0, element(0x30, element(6, b"\x2b\x01") + element(4, text)))
@@ -197,6 +201,18 @@ def check_damage(server, bad):
     assert ask("discarded") == [f"{failures}  saving it failed, as the log explains"]
 
 
+def check_unreadable_report():
+    # The collector hasn't read these histories since it started, so it has to go to the files.
+    for path in pathlib.Path("data").rglob("*.table"):
+        with path.open("r+b") as file:
+            file.write(bytes(path.stat().st_size))
+    report = subprocess.run([PROGRAM, "report", "2000-01-01", "--port", str(PORT)],
+                            capture_output=True, text=True)
+    assert (report.returncode, report.stdout) == (1, "")
+    assert "the saved data can't be read" in report.stderr
+    assert len(ask("inverters")) == MAX_INVERTERS
+
+
 server = start()
 try:
     check_restarts()
@@ -216,5 +232,8 @@ try:
 
     server.terminate()
     assert server.wait(30) == 0
+
+    server = start()
+    check_unreadable_report()
 finally:
     server.kill()
