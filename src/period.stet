@@ -18,6 +18,15 @@ pub fn Period.has(self, moment: Moment) -> Bool {
     and (@hours is not some(hours) or hours.has(second))
 }
 
+// The two are the whole, cut in two at some second.
+pub spec fn adjoin(first: Period, second: Period, whole: Period) -> Bool {
+  first.from == whole.from
+    and first.to == second.from
+    and second.to == whole.to
+    and first.hours == whole.hours
+    and second.hours == whole.hours
+}
+
 pub fn Period.begins_after(self, moment: Moment) -> Bool { moment.seconds() < @from.second }
 
 // The review port takes a period in the same words as the command line.

@@ -1,6 +1,6 @@
 // Sums up the whole site for a period, with no input or output.
 import ./history { Entry }
-import ./period { Period }
+import ./period { Period, adjoin }
 
 // Restarts are together if they're this close, and are of at least this many inverters.
 const together_gap = 60s
@@ -16,6 +16,9 @@ pub data Activity { address: Text, heard: Moment, restarts: List<Moment> = [], d
 
 // A long history can be given in parts, oldest first.
 pub fn Activity.take_in(edit self, entries: [Entry], period: Period) {
+  claim @restarts.size == old @restarts.size + restarts_in(entries, period)
+  claim @doubts == old @doubts + doubts_in(entries, period)
+
   for entry in entries {
     if not period.has(entry.at) { continue }
     match entry.event {
@@ -24,6 +27,20 @@ pub fn Activity.take_in(edit self, entries: [Entry], period: Period) {
       :already_running | :withdrawn | :rollover | :counter_jump => {}
     }
   }
+}
+
+spec fn restarts_in(entries: [Entry], period: Period) -> Int {
+  entries.count(entry => entry.event is :restart(_) and period.has(entry.at))
+}
+
+spec fn doubts_in(entries: [Entry], period: Period) -> Int {
+  entries.count(entry => entry.event is :doubt(_) and period.has(entry.at))
+}
+
+pub proof fn adjoining_periods_add_up(entries: [Entry], a: Period, b: Period, whole: Period) {
+  require adjoin(a, b, whole)
+  claim restarts_in(entries, a) + restarts_in(entries, b) == restarts_in(entries, whole)
+  claim doubts_in(entries, a) + doubts_in(entries, b) == doubts_in(entries, whole)
 }
 
 // An inverter's position in the site, which is a list in the order of the addresses.
@@ -41,6 +58,22 @@ pub data Group { kind: Kind, restarts: List<Restart> }
 pub data Report { tallies: List<Tally>, groups: List<Group>, silent: List<Position> }
 
 pub fn Report.new(site: [Activity], period: Period) -> Report {
+  // Each restart is counted once, as alone or in one "together" group.
+  claim every tally in result.tallies {
+    tally.inverter < site.size
+      and tally.restarts == site[tally.inverter].restarts.size
+      and tally.doubts == site[tally.inverter].doubts
+      and tally.alone + times_together(result.groups, tally.inverter) == tally.restarts
+  }
+
+  // An inverter is listed once if it has anything to show, and the totals leave nothing out.
+  claim every inverter in 0..site.size {
+    result.tallies.count(it => it.inverter == inverter) == lines_for(site[inverter])
+  }
+
+  claim result.tallies.sum(it => it.restarts) == site.sum(it => it.restarts.size)
+  claim result.tallies.sum(it => it.doubts) == site.sum(it => it.doubts)
+
   (together, alone) = find_together(timeline(site), site.size)
 
   // The sort is stable, so on a tie "together" comes first, and then the loops by address.
@@ -54,14 +87,38 @@ pub fn Report.new(site: [Activity], period: Period) -> Report {
   Report { tallies: rank(site, alone), groups, silent }
 }
 
+spec fn times_in(restarts: [Restart], inverter: Int) -> Int {
+  restarts.count(restart => restart.inverter == inverter)
+}
+
+spec fn times_together(groups: [Group], inverter: Int) -> Int {
+  groups.sum(group => if group.kind is :together { times_in(group.restarts, inverter) } else { 0 })
+}
+
+spec fn lines_for(activity: Activity) -> Int { min(activity.restarts.size + activity.doubts, 1) }
+
 fn restarts_of(site: [Activity], inverter: Position) -> List<Restart> {
+  claim every other: Int {
+    times_in(result, other) == if other == inverter { site[inverter].restarts.size } else { 0 }
+  }
+
   site[inverter].restarts.map(at => Restart { at, inverter })
 }
 
 // The whole site's restarts, in time order.
 fn timeline(site: [Activity]) -> List<Restart> {
+  claim every inverter in 0..site.size {
+    times_in(result, inverter) == site[inverter].restarts.size
+  }
+
   var restarts = List<Restart>()
-  for inverter in 0..site.size { restarts.append(restarts_of(site, inverter)) }
+  for next in 0..site.size {
+    invariant every inverter in 0..site.size {
+      times_in(restarts, inverter) == if inverter < next { site[inverter].restarts.size } else { 0 }
+    }
+
+    restarts.append(restarts_of(site, next))
+  }
 
   restarts.sort_by_int(restart => restart.at.seconds())
   restarts
@@ -69,12 +126,32 @@ fn timeline(site: [Activity]) -> List<Restart> {
 
 // Returns the groups, and how many of each inverter's restarts are in none of them.
 fn find_together(restarts: [Restart], site_size: Size) -> (List<Group>, List<Size>) {
+  claim result.1.size == site_size
+  claim every inverter in 0..site_size {
+    result.1[inverter] + times_together(result.0, inverter) == times_in(restarts, inverter)
+  }
+
   var groups = List<Group>(), alone = List.filled(site_size, Size(0))
-  for piece in cut(restarts, together_gap) {
+  pieces = cut(restarts, together_gap)
+  for done, piece in pieces {
+    invariant alone.size == site_size
+    invariant every inverter in 0..site_size {
+      alone[inverter] + times_together(groups, inverter)
+        == pieces[..done].sum(it => times_in(it, inverter))
+    }
+
     if inverters_of(piece).size >= together_size {
       groups.push(Group { kind: :together, restarts: piece })
     } else {
-      for restart in piece { alone[restart.inverter] += 1 }
+      spec before = alone
+      for counted, restart in piece {
+        invariant alone.size == site_size
+        invariant every inverter in 0..site_size {
+          alone[inverter] == before[inverter] + times_in(piece[..counted], inverter)
+        }
+
+        alone[restart.inverter] += 1
+      }
     }
   }
 
@@ -82,6 +159,8 @@ fn find_together(restarts: [Restart], site_size: Size) -> (List<Group>, List<Siz
 }
 
 fn find_loops(site: [Activity]) -> List<Group> {
+  claim every group in result { group.kind is :boot_loop }
+
   var loops = List<Group>()
   for inverter in 0..site.size {
     for piece in cut(restarts_of(site, inverter), loop_gap) {
@@ -94,8 +173,17 @@ fn find_loops(site: [Activity]) -> List<Group> {
 
 // Cuts wherever two neighbors are further apart than the gap.
 fn cut(restarts: [Restart], gap: Duration) -> List<List<Restart>> {
+  claim every inverter: Int {
+    result.sum(piece => times_in(piece, inverter)) == times_in(restarts, inverter)
+  }
+
   var pieces = List<List<Restart>>(), start = 0
   for last in 0..restarts.size {
+    invariant start <= last and (last < restarts.size or start == last)
+    invariant every inverter: Int {
+      pieces.sum(piece => times_in(piece, inverter)) == times_in(restarts[..start], inverter)
+    }
+
     end = last + 1
     if end == restarts.size or restarts[end].at - restarts[last].at > gap {
       pieces.push(copy restarts[start..end])
@@ -116,8 +204,28 @@ pub fn inverters_of(restarts: [Restart]) -> List<Position> {
 
 // The inverters that have anything to show, with the most suspect first.
 fn rank(site: [Activity], alone: [Size]) -> List<Tally> {
+  require alone.size == site.size
+  claim every inverter in 0..site.size {
+    result.count(it => it.inverter == inverter) == lines_for(site[inverter])
+  }
+
+  claim every tally in result {
+    tally.inverter < site.size
+      and tally.restarts == site[tally.inverter].restarts.size
+      and tally.doubts == site[tally.inverter].doubts
+      and tally.alone == alone[tally.inverter]
+  }
+
+  claim result.sum(it => it.restarts) == site.sum(it => it.restarts.size)
+  claim result.sum(it => it.doubts) == site.sum(it => it.doubts)
+
   var tallies = List<Tally>()
   for inverter, activity in site {
+    invariant every other in 0..site.size {
+      tallies.count(it => it.inverter == other)
+        == if other < inverter { lines_for(site[other]) } else { 0 }
+    }
+
     (restarts, doubts) = (activity.restarts.size, activity.doubts)
     if restarts > 0 or doubts > 0 {
       tallies.push(Tally { inverter, restarts, alone: alone[inverter], doubts })

@@ -6,6 +6,7 @@ import error
 import net
 import tasks
 import server/listener
+import server/saved_state
 import server/store
 import ./history { Entry }
 import ./intake { Discards }
@@ -131,6 +132,8 @@ fn list_traps(edit connection: listener.Connection, snapshot: Frozen<State>, add
 // Traps are timed as they're received, on this same core. So the reading gives way to them often,
 // and the sorting is done elsewhere. Either is only cut short by a shutdown.
 fn send_report(edit connection: listener.Connection, snapshot: Frozen<State>, period: Period) {
+  claim never uses saved_state.Store
+
   site = in_order(snapshot.inverters.all().keys()).map(it => read_activity(snapshot, it, period))
   lines = cores.compute(() => show.report_lines(site, Report(site, period)))
     else fail listener.EndReason.aborted
