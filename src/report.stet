@@ -134,7 +134,6 @@ fn find_together(restarts: [Restart], site_size: Size) -> (List<Group>, List<Siz
   var groups = List<Group>(), alone = List.filled(site_size, Size(0))
   pieces = cut(restarts, together_gap)
   for done, piece in pieces {
-    invariant alone.size == site_size
     invariant every inverter in 0..site_size {
       alone[inverter] + times_together(groups, inverter)
         == pieces[..done].sum(it => times_in(it, inverter))
@@ -145,7 +144,6 @@ fn find_together(restarts: [Restart], site_size: Size) -> (List<Group>, List<Siz
     } else {
       spec before = alone
       for counted, restart in piece {
-        invariant alone.size == site_size
         invariant every inverter in 0..site_size {
           alone[inverter] == before[inverter] + times_in(piece[..counted], inverter)
         }
