@@ -132,6 +132,7 @@ fn list_traps(edit connection: listener.Connection, snapshot: Frozen<State>, add
 // Traps are timed as they're received, on this same core. So the reading gives way to them often,
 // and the sorting is done elsewhere. Either is only cut short by a shutdown.
 fn send_report(edit connection: listener.Connection, snapshot: Frozen<State>, period: Period) {
+  // It saves nothing, and reads only the snapshot that it's given.
   claim never uses saved_state.Store
 
   site = in_order(snapshot.inverters.all().keys()).map(it => read_activity(snapshot, it, period))
