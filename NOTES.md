@@ -1,7 +1,7 @@
 # Notes
 
 ## Open questions
-None.
+- When the site's clock goes back, should a time in the repeated hour be marked, say with its offset? For now it's written just as the clock showed it, as the ticket asks, so 02:10:00 can follow 02:50:00. Rule 4 is taken to be about the order in which things happened, which a zone never changes.
 
 ## What must always hold
 1. No packet crashes the collector or makes it read past the packet's end, whatever its lengths claim.
@@ -16,6 +16,8 @@ None.
 10. A report agrees with the histories as they stood at one moment. Each restart that it takes in is counted once, either as alone or in one "together" group.
 11. The restarts and doubts of two adjoining periods add up to those of the whole.
 12. A report changes nothing that's saved, and traps are still collected while it runs.
+13. Without `--zone`, every listing and report is in UTC, whatever the machine's own time zone is.
+14. A zone changes nothing that's saved, and no restart or doubt is added to a history or dropped from it.
 
 ## Other rules
 - A warm start whose timestamp runs on is doubtful, and so is a second restart within 30 s on timing alone. A new start trap whose timestamp hasn't gone up still counts, though reordering can fool that.
@@ -42,3 +44,7 @@ None.
 - A datagram with an indefinite length, a constructed value or bytes after its end is discarded. A value of an unknown type is kept in hex, and an unsigned number may lack its leading zero byte.
 - `inverters` and `report` put addresses in numeric order, IPv4 first.
 - A report's times have to be written just as `history` shows them, or as a date. An offset, a fraction, a leap second and 24:00 are bad options. Hours that end at midnight end with 00:00.
+- A local FROM or TO that the clock showed twice means the first time. One that the clock skipped doesn't exist, and is a bad option. A date whose midnight was skipped begins when the clock jumped, and is only a bad option if the whole day was.
+- `--hours` go by what the clock showed at each entry, so they take in both passes of a repeated hour.
+- With a zone, the order of lines, the gaps in a group and whether TO is after FROM still go by the time that really passed.
+- A zone's name is case-sensitive. Its rules are built into the program, and the machine's own zone files aren't read.
