@@ -12,6 +12,7 @@ import ./ask
 import ./intake { Backlog, Discards, Inbox }
 import ./period { Period }
 import ./review
+import ./site_zone { ZoneOption }
 import ./state { database }
 
 // Collects SNMPv1 traps from solar inverters, and shows when each one restarted.
@@ -24,9 +25,9 @@ Options is cli.Cli { command as "COMMAND" }
 
 type Command =
   | serve(ServeOptions)  // collect traps
-  | inverters  // list the inverters, with how often each has restarted
-  | history(address: addr.Addr)  // list an inverter's restarts, and the doubtful cases
-  | traps(address: addr.Addr)  // list an inverter's latest traps
+  | inverters(ZoneOption)  // list the inverters, with how often each has restarted
+  | history(address: addr.Addr, ZoneOption)  // list an inverter's restarts, and the doubtful cases
+  | traps(address: addr.Addr, ZoneOption)  // list an inverter's latest traps
   | report(Period)  // sum up the whole site's restarts and doubts for a period
   | discarded  // count the datagrams that weren't kept, since the collector started
 
@@ -72,9 +73,9 @@ fn main() -> u8 {
       serve(options, port)
       0
     }
-    :inverters => ask.run(port, "inverters")
-    :history(address) => ask.run(port, "history {address}")
-    :traps(address) => ask.run(port, "traps {address}")
+    :inverters(zone) => ask.run(port, zone.added_to("inverters"))
+    :history(address, zone) => ask.run(port, zone.added_to("history {address}"))
+    :traps(address, zone) => ask.run(port, zone.added_to("traps {address}"))
     :report(period) => ask.run_whole(port, "report {period.words()}")
     :discarded => ask.run(port, "discarded")
   }

@@ -645,11 +645,13 @@ fn with_site(traps: [Sent], scene: fn()) {
 }
 
 // Leaves off the last newline.
-fn report(options: Str) -> Text {
-  run = run_command("report {options} --port 8090")
+fn printed(command: Str) -> Text {
+  run = run_command("{command} --port 8090")
   expect run.exit_code == 0 and run.stderr == ""
-  run.stdout.strip_suffix("\n") else panic("there's always a total")
+  run.stdout.strip_suffix("\n") else panic("it prints a line")
 }
+
+fn report(options: Str) -> Text { printed("report {options}") }
 
 fn small_site(times_of_10: [Str]) -> List<Sent> {
   restarts("10.0.0.1", ["06:00:00", "10:00:00"])
@@ -886,5 +888,65 @@ test "whatever fails, a report is whole, or else prints nothing and exits with 1
         expect run.stdout == "" and run.exit_code == if run.stderr == "" { 137 } else { 1 }
       }
     })
+  })
+}
+
+// ## Time zones
+
+fn march_and_july() -> List<Sent> { restarts("10.0.0.1", ["10:00:00", "2027-07-01T10:00:00Z"]) }
+
+test "the listings show times by the zone's clock, only for the command that's given it" {
+  with_site(march_and_july(), () => {
+    writes = scenarios.count_writes_containing("")
+    expect printed("history 10.0.0.1 --zone Europe/Berlin") == """
+      2027-03-01T11:00:00  restart 1: cold start
+      2027-07-01T12:00:00  restart 2: cold start
+      """
+    expect printed("history 10.0.0.1 --zone UTC") == """
+      2027-03-01T10:00:00  restart 1: cold start
+      2027-07-01T10:00:00  restart 2: cold start
+      """
+    expect printed("history 10.0.0.1") == """
+      2027-03-01T10:00:00Z  restart 1: cold start
+      2027-07-01T10:00:00Z  restart 2: cold start
+      """
+    expect printed("inverters --zone Asia/Kolkata")
+      == "10.0.0.1         up since 2027-07-01T15:30:00  last heard 2027-07-01T15:30:01  restarts 2  doubts 0  traps 2"
+
+    rest = printed("traps 10.0.0.1").lines().map(line => copy line[20..])
+    expect printed("traps 10.0.0.1 --zone America/Los_Angeles")
+      == "2027-03-01T02:00:01{rest[0]}\n2027-07-01T03:00:01{rest[1]}"
+    expect scenarios.count_writes_containing("") == writes
+  })
+}
+
+// Berlin's clocks go back from 03:00 to 02:00 at 01:00:00Z. The last trap leaves a doubt open.
+fn autumn_night() -> List<Sent> {
+  restarts("10.0.0.1", ["2027-10-31T00:59:00Z", "2027-10-31T01:00:00Z", "2027-10-31T01:01:00Z"])
+    + [sent("10.0.0.1", "2027-10-31T01:59:00Z", 6, 5h)]
+}
+
+test "a history keeps every entry in its place when the site's clock goes back" {
+  with_site(autumn_night(), () => {
+    expect printed("history 10.0.0.1 --zone Europe/Berlin") == """
+      2027-10-31T02:59:00  restart 1: cold start
+      2027-10-31T02:00:00  restart 2: cold start
+      2027-10-31T02:01:00  restart 3: cold start
+      2027-10-31T02:59:00  doubtful: its timestamp doesn't match the time that has passed (not counted); later traps may settle this
+      """
+  })
+}
+
+test "an unknown or empty zone is a bad option" {
+  with_collector(() => {
+    send(cold_start(0))
+    for command in ["inverters", "history 10.0.0.7", "traps 10.0.0.7"] {
+      for name in ["Europe/Nowhere", `""`, "localtime", `"UTC "`] {
+        run = run_command("{command} --zone {name} --port 8090")
+        expect run.exit_code == 2 and run.stdout == "" and run.stderr.contains("IANA time zone")
+      }
+
+      expect request("{command} --zone Europe/Nowhere") == "error: unknown request\n"
+    }
   })
 }

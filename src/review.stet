@@ -13,6 +13,7 @@ import ./intake { Discards }
 import ./period { Period }
 import ./report { Activity, Report }
 import ./show
+import ./site_zone { SiteZone }
 import ./state { State, database }
 
 const max_line_size = 256
@@ -52,11 +53,15 @@ fn respond(edit connection: listener.Connection, request: Str) {
   snapshot = database.state()
   words = request.words().list()
   match words {
-    ["inverters"] => list_inverters(edit connection, snapshot)
-    ["history", address] => {
-      list_history(edit connection, snapshot, known_inverter(snapshot, address))
+    ["inverters", ..] => list_inverters(edit connection, snapshot, read_zone(words[1..]))
+    ["history", address, ..] => {
+      zone = read_zone(words[2..])
+      list_history(edit connection, snapshot, known_inverter(snapshot, address), zone)
     }
-    ["traps", address] => list_traps(edit connection, snapshot, known_inverter(snapshot, address))
+    ["traps", address, ..] => {
+      zone = read_zone(words[2..])
+      list_traps(edit connection, snapshot, known_inverter(snapshot, address), zone)
+    }
     ["report", ..] => {
       asked = period.from_words(words[1..]) else fail Refusal.unknown_request
       send_report(edit connection, snapshot, asked)
@@ -64,6 +69,10 @@ fn respond(edit connection: listener.Connection, request: Str) {
     ["discarded"] => for line in Discards.lines() { connection.send("{line}\n") }
     else => fail Refusal.unknown_request
   }
+}
+
+fn read_zone(words: [Str]) -> SiteZone? {
+  (site_zone.from_words(words) else fail Refusal.unknown_request).zone
 }
 
 // Returns the address as it's spelled in the tables.
@@ -84,10 +93,10 @@ fn in_order(addresses: [Text]) -> List<Text> {
 expect in_order(["fe80::10", "10.0.1.1", "::1", "fe80::f", "10.0.0.10", "200.0.0.1", "10.0.0.9"])
   == ["10.0.0.9", "10.0.0.10", "10.0.1.1", "200.0.0.1", "::1", "fe80::f", "fe80::10"]
 
-fn list_inverters(edit connection: listener.Connection, snapshot: State) {
+fn list_inverters(edit connection: listener.Connection, snapshot: State, zone: SiteZone?) {
   for address in in_order(snapshot.inverters.all().keys()) {
     inverter = snapshot.inverters.get(address) else panic("its key is in the snapshot")
-    connection.send("{show.inverter_line(address, inverter)}\n")
+    connection.send("{show.inverter_line(address, inverter, zone)}\n")
   }
 }
 
@@ -97,22 +106,32 @@ fn read_entries(snapshot: Frozen<State>, address: Str, start: Int) -> List<Entry
   })
 }
 
-fn list_history(edit connection: listener.Connection, snapshot: Frozen<State>, address: Str) {
+fn list_history(
+  edit connection: listener.Connection,
+  snapshot: Frozen<State>,
+  address: Str,
+  zone: SiteZone?,
+) {
   inverter = snapshot.inverters.get(address) else panic("the inverter is known")
   var restarts = 0
   for start in 0..inverter.entries by entries_per_read {
     for entry in read_entries(snapshot, address, start) {
       if entry.event is :restart(_) { restarts += 1 }
-      connection.send("{show.entry_line(entry, restarts)}\n")
+      connection.send("{show.entry_line(entry, restarts, zone)}\n")
     }
   }
 
   if inverter.tracker.open_doubt() is some(doubt) {
-    connection.send("{show.open_doubt_line(doubt)}\n")
+    connection.send("{show.open_doubt_line(doubt, zone)}\n")
   }
 }
 
-fn list_traps(edit connection: listener.Connection, snapshot: Frozen<State>, address: Str) {
+fn list_traps(
+  edit connection: listener.Connection,
+  snapshot: Frozen<State>,
+  address: Str,
+  zone: SiteZone?,
+) {
   var next = 0
   loop {
     start = next
@@ -121,7 +140,7 @@ fn list_traps(edit connection: listener.Connection, snapshot: Frozen<State>, add
     })
 
     for ((_, number), trap) in rows {
-      connection.send("{show.trap_line(trap)}\n")
+      connection.send("{show.trap_line(trap, zone)}\n")
       next = number + 1
     }
 

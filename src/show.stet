@@ -2,11 +2,15 @@
 import time
 import ./history { Entry }
 import ./report { Activity, Group, Report, inverters_of }
+import ./site_zone { SiteZone }
 import ./state { Inverter, StoredTrap }
 import ./tracker { Verdict }
 
 // Times are only good to about a second, so they're shown without a fraction.
-fn date(moment: Moment) -> Text { "{time.format(moment.round_down(1s)).cut('.').0}Z" }
+fn date(moment: Moment, zone: SiteZone?) -> Text {
+  if zone is some(local) { return local.write(moment) }
+  "{time.format(moment.round_down(1s)).cut('.').0}Z"
+}
 
 // As in "3d 04:05:06.78".
 fn uptime(duration: Duration) -> Text {
@@ -20,15 +24,15 @@ expect uptime(10ms * 4_294_967_295) == "497d 02:27:52.95"
 
 fn about(address: Str, text: Str) -> Text { "{address.pad_end(15)}  {text}" }
 
-pub fn inverter_line(address: Str, inverter: Inverter) -> Text {
+pub fn inverter_line(address: Str, inverter: Inverter, zone: SiteZone?) -> Text {
   doubts = inverter.doubts + (if inverter.tracker.open_doubt() is none { 0 } else { 1 })
   counts = "restarts {inverter.restarts}  doubts {doubts}  traps {inverter.traps}"
-  started = date(inverter.tracker.run.started)
-  about(address, "up since {started}  last heard {date(inverter.heard)}  {counts}")
+  started = date(inverter.tracker.run.started, zone)
+  about(address, "up since {started}  last heard {date(inverter.heard, zone)}  {counts}")
 }
 
 // `restarts` counts the restarts up to this entry, and including it.
-pub fn entry_line(entry: Entry, restarts: Int) -> Text {
+pub fn entry_line(entry: Entry, restarts: Int, zone: SiteZone?) -> Text {
   what = match entry.event {
     :already_running => "started, before its first trap (not counted)"
     :restart(some(start)) => "restart {restarts}: {start.name} start"
@@ -39,11 +43,11 @@ pub fn entry_line(entry: Entry, restarts: Int) -> Text {
     :doubt(doubt) => "doubtful: {doubt.message} (not counted)"
   }
 
-  "{date(entry.at)}  {what}"
+  "{date(entry.at, zone)}  {what}"
 }
 
-pub fn open_doubt_line(entry: Entry) -> Text {
-  "{entry_line(entry, 0)}; later traps may settle this"
+pub fn open_doubt_line(entry: Entry, zone: SiteZone?) -> Text {
+  "{entry_line(entry, 0, zone)}; later traps may settle this"
 }
 
 table label(verdict: Verdict) -> Str {
@@ -58,9 +62,9 @@ table label(verdict: Verdict) -> Str {
   :withdraws_restart                  => "correction"
 }
 
-pub fn trap_line(trap: StoredTrap) -> Text {
+pub fn trap_line(trap: StoredTrap, zone: SiteZone?) -> Text {
   timestamp = uptime(10ms * trap.ticks).pad_start(16)
-  "{date(trap.arrived)}  {timestamp}  {label(trap.verdict).pad_end(12)}  {trap.summary}"
+  "{date(trap.arrived, zone)}  {timestamp}  {label(trap.verdict).pad_end(12)}  {trap.summary}"
 }
 
 pub fn report_lines(site: [Activity], report: Report) -> List<Text> {
@@ -73,7 +77,7 @@ pub fn report_lines(site: [Activity], report: Report) -> List<Text> {
   for group in report.groups { lines.push(group_line(site, group)) }
 
   for inverter in report.silent {
-    lines.push(about(site[inverter].address, "silent since {date(site[inverter].heard)}"))
+    lines.push(about(site[inverter].address, "silent since {date(site[inverter].heard, none)}"))
   }
 
   (restarts, doubts) = (report.tallies.sum(it => it.restarts), report.tallies.sum(it => it.doubts))
@@ -95,5 +99,5 @@ fn group_line(site: [Activity], group: Group) -> Text {
   }
 
   (first, last) = (group.restarts[0], group.restarts[group.restarts.size - 1])
-  "{date(first.at)}  {what} until {date(last.at)}: {names}"
+  "{date(first.at, none)}  {what} until {date(last.at, none)}: {names}"
 }

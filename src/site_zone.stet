@@ -1,0 +1,35 @@
+// The site's time zone, as --zone names it. The rules are built into the program, so nothing
+// depends on the machine's own zone or its files.
+import cli
+import tzdata
+import zone { Zone }
+
+pub type SiteZone { name: Text, rules: Zone }
+
+pub SiteZone is Shown {
+  fn text(self) -> Text { @name }
+}
+
+pub SiteZone is FromText {
+  misfit = "must be an IANA time zone, such as Europe/Berlin or UTC"
+
+  fn read(text: Str) -> SiteZone? { SiteZone { name: text, rules: try tzdata.load(text) } }
+}
+
+// What the site's clock showed, to the second.
+pub fn SiteZone.write(self, moment: Moment) -> Text { @rules.format("%FT%T", moment) }
+
+pub data ZoneOption {
+  zone: SiteZone?,  // show times by this zone's clock, such as Europe/Berlin, and not in UTC
+}
+
+pub ZoneOption is cli.Cli { zone as "--zone NAME" }
+
+// The review port takes the option in the same words as the command line.
+pub fn ZoneOption.added_to(self, request: Str) -> Text {
+  if @zone is some(zone) { "{request} --zone {zone}" } else { request }
+}
+
+pub fn from_words(words: [Str]) -> ZoneOption? {
+  cli.parse<ZoneOption>("collector", words) catch _ { none }
+}
