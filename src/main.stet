@@ -10,7 +10,7 @@ import server/saved_state_disk
 import ./arrival_clock { ArrivalClock }
 import ./ask
 import ./intake { Backlog, Discards, Inbox }
-import ./period { Period }
+import ./period { PeriodOptions }
 import ./review
 import ./site_zone { ZoneOption }
 import ./state { database }
@@ -28,7 +28,7 @@ type Command =
   | inverters(ZoneOption)  // list the inverters, with how often each has restarted
   | history(address: addr.Addr, ZoneOption)  // list an inverter's restarts, and the doubtful cases
   | traps(address: addr.Addr, ZoneOption)  // list an inverter's latest traps
-  | report(Period)  // sum up the whole site's restarts and doubts for a period
+  | report(PeriodOptions)  // sum up the whole site's restarts and doubts for a period
   | discarded  // count the datagrams that weren't kept, since the collector started
 
 data ServeOptions {
@@ -76,7 +76,11 @@ fn main() -> u8 {
     :inverters(zone) => ask.run(port, zone.added_to("inverters"))
     :history(address, zone) => ask.run(port, zone.added_to("history {address}"))
     :traps(address, zone) => ask.run(port, zone.added_to("traps {address}"))
-    :report(period) => ask.run_whole(port, "report {period.words()}")
+    :report(options) => {
+      // A bad period is a bad option, whether or not there's a collector to ask.
+      _ = options.period() catch e { return cli.report(cli.invalid("collector", e.message)) }
+      ask.run_whole(port, "report {options.words()}")
+    }
     :discarded => ask.run(port, "discarded")
   }
 }

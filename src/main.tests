@@ -826,6 +826,9 @@ test "a bad option gets a message and no report" {
     "2027-03-01 2027-03-01",
     "2027-03-01 --hours 09:00-09:00",
     "2027-03-01 --hours 09:00-25:00",
+    "2027-03-01T11:00:00",
+    "2027-03-01T10:00:00Z 2027-03-01T11:00:00 --zone Europe/Berlin",
+    "2027-03-28T02:30:00 --zone Europe/Berlin",
   )
   with_collector(() => {
     run = run_command("report {options} --port 8090")
@@ -939,14 +942,49 @@ test "a history keeps every entry in its place when the site's clock goes back" 
 
 test "an unknown or empty zone is a bad option" {
   with_collector(() => {
-    send(cold_start(0))
-    for command in ["inverters", "history 10.0.0.7", "traps 10.0.0.7"] {
+    for command in ["inverters", "history 10.0.0.7", "traps 10.0.0.7", "report 2027-03-01"] {
       for name in ["Europe/Nowhere", `""`, "localtime", `"UTC "`] {
         run = run_command("{command} --zone {name} --port 8090")
         expect run.exit_code == 2 and run.stdout == "" and run.stderr.contains("IANA time zone")
       }
 
       expect request("{command} --zone Europe/Nowhere") == "error: unknown request\n"
+    }
+  })
+}
+
+test "a report's hours go by the site's clock on the day of each restart" {
+  with_site(march_and_july(), () => {
+    expect report("2027-03-01 --hours 11:30-12:30 --zone Europe/Berlin") == """
+      10.0.0.1         restarts 1  alone 1  doubts 0
+      total  restarts 1  doubts 0  inverters 1 of 1
+      """
+  })
+}
+
+test "a report shows its groups by the site's clock" {
+  with_site(site_with_groups().filter(trap => trap.packet.agent != [10, 0, 1, 1]), () => {
+    expect report("2027-03-01 2027-03-02 --hours 11:00-15:00 --zone Europe/Berlin") == """
+      10.0.0.10        restarts 4  alone 3  doubts 0
+      10.0.0.1         restarts 1  alone 0  doubts 0
+      10.0.0.2         restarts 1  alone 0  doubts 0
+      2027-03-01T11:00:00  together: 3 inverters until 2027-03-01T11:01:30: 10.0.0.1 10.0.0.2 10.0.0.10
+      2027-03-01T14:00:00  loop: 3 restarts until 2027-03-01T14:03:00: 10.0.0.10
+      total  restarts 6  doubts 0  inverters 3 of 3
+      """
+  })
+}
+
+test "a report's dates are local days, and a time with a Z is still UTC" {
+  traps = restarts("10.0.0.1", ["2027-02-28T13:59:58Z"])
+    + restarts("10.0.0.2", ["2027-02-28T14:00:00Z", "2027-02-28T20:00:00Z", "14:00:00"])
+  with_site(traps, () => {
+    for period in ["2027-03-01 2027-03-02", "2027-02-28T14:00:00Z 2027-03-02T00:00:00"] {
+      expect report("{period} --zone Australia/Brisbane") == """
+        10.0.0.2         restarts 2  alone 2  doubts 0
+        10.0.0.1         silent since 2027-02-28T23:59:59
+        total  restarts 2  doubts 0  inverters 1 of 2
+        """
     }
   })
 }

@@ -1,21 +1,26 @@
 // The times that a report takes in, and how a technician writes them.
 import cli
 import time
+import zone { LocalTime }
+import ./site_zone { SiteZone }
 
-pub data Period {
-  from: Boundary,  // in UTC, as 2027-03-01T09:00:00Z, or 2027-03-01 for that day's first second
-  to: Boundary?,   // the first second that's left out. Without it, there's no end
-  hours: Hours?,   // keep only these times of day, in UTC. They may run past midnight
-} where to is not some(end) or from.second < end.second, "TO has to be after FROM"
+// The hours go by the zone's clock, or by UTC if there's no zone.
+pub data Period { from: Boundary, to: Boundary?, hours: Hours?, zone: SiteZone? = none }
+  where to is not some(end) or from.second < end.second
 
-pub Period is cli.Cli { from as "FROM", to as "TO", hours as "--hours HH:MM-HH:MM" }
+// A whole second, counted from the start of 1970.
+pub data Boundary { second: Int }
 
 // Times are compared as the history shows them, to the second.
 pub fn Period.has(self, moment: Moment) -> Bool {
   second = moment.seconds()
   @from.second <= second
     and (@to is not some(to) or second < to.second)
-    and (@hours is not some(hours) or hours.has(second))
+    and (@hours is not some(hours) or hours.has(@time_of_day(moment)))
+}
+
+fn Period.time_of_day(self, moment: Moment) -> time.TimeOfDay {
+  if @zone is some(zone) { zone.time_of_day(moment) } else { time.time_of_day(moment) }
 }
 
 // The two are the whole, cut in two at some second.
@@ -25,38 +30,89 @@ pub spec fn adjoin(first: Period, second: Period, whole: Period) -> Bool {
     and second.to == whole.to
     and first.hours == whole.hours
     and second.hours == whole.hours
+    and first.zone == whole.zone
+    and second.zone == whole.zone
 }
 
 pub fn Period.begins_after(self, moment: Moment) -> Bool { moment.seconds() < @from.second }
 
+// A period as it's written.
+pub data PeriodOptions {
+  from: WrittenTime,  // as 2027-03-01T09:00:00Z, or 2027-03-01 for that day's first second
+  to: WrittenTime?,   // the first second that's left out. Without it, there's no end
+  hours: Hours?,      // keep only these times of day. They may run past midnight
+  zone: SiteZone?,    // show times, and read those with no Z, by this zone's clock and not in UTC
+}
+
+pub PeriodOptions is cli.Cli {
+  from as "FROM", to as "TO", hours as "--hours HH:MM-HH:MM", zone as "--zone NAME"
+}
+
+pub table BadPeriod | message: LogLine {
+  no_zone           | "a time of day in FROM or TO needs a Z, or else --zone"
+  skipped           | "FROM or TO doesn't exist in that zone, whose clock skips it"
+  out_of_order      | "TO has to be after FROM"
+}
+
+pub fn PeriodOptions.period(self) -> Period {
+  from = @from.boundary(@zone)
+  to: Boundary? = if @to is some(written) { written.boundary(@zone) } else { none }
+  if to is some(end) and end.second <= from.second { fail BadPeriod.out_of_order }
+  Period { from, to, hours: @hours, zone: @zone }
+}
+
 // The review port takes a period in the same words as the command line.
-pub fn Period.words(self) -> Text {
+pub fn PeriodOptions.words(self) -> Text {
   var words = "{@from}"
   if @to is some(to) { words.add(" {to}") }
   if @hours is some(hours) { words.add(" --hours {hours}") }
+  if @zone is some(zone) { words.add(" --zone {zone}") }
   words
 }
 
 pub fn from_words(words: [Str]) -> Period? {
-  cli.parse<Period>("report", words) catch _ { none }
+  cli.parse<PeriodOptions>("report", words).period() catch _ { none }
 }
 
-// A whole second, counted from the start of 1970.
-pub data Boundary { second: Int }
+pub type WrittenTime = day(time.Date) | local(LocalTime) | utc(time.UnixSeconds)
 
-pub Boundary is Shown {
-  fn text(self) -> Text { "{time.Timestamp.of(Moment.from_seconds(@second))}" }
+// It's the same for FROM as for TO, so a period that begins where another ends adjoins it.
+fn WrittenTime.boundary(self, zone: SiteZone?) -> Boundary {
+  moment = match (self, zone) {
+    (:utc(second), _) => second.moment()
+    (:day(date), none) => date.start_of_day()
+    (:day(date), some(site)) => site.start_of_day(date) else fail BadPeriod.skipped
+    (:local(_), none) => fail BadPeriod.no_zone
+    (:local(shown), some(site)) => site.first_showing(shown) else fail BadPeriod.skipped
+  }
+
+  Boundary { second: moment.seconds() }
 }
 
-pub Boundary is FromText {
-  misfit = "must be a real time, written as 2027-03-01T09:00:00Z or 2027-03-01"
+pub WrittenTime is Shown {
+  fn text(self) -> Text {
+    match self {
+      :day(date) => "{date}"
+      :local(shown) => zone.format("%FT%T", shown.date.at(shown.time))
+      :utc(second) => zone.format("%FT%TZ", second.moment())
+    }
+  }
+}
 
-  fn read(text: Str) -> Boundary? {
-    whole = if text.has('T') { "{text}" } else { "{text}T00:00:00Z" }
-    boundary = Boundary { second: (try time.parse(whole)).seconds() }
+pub WrittenTime is FromText {
+  misfit = "must be a real time, written as 2027-03-01T09:00:00Z or 2027-03-01. With --zone, the Z may be left out"
 
-    // RFC 3339 also has offsets, fractions and leap seconds, which a history never shows.
-    if "{boundary}" == whole { boundary } else { none }
+  fn read(text: Str) -> WrittenTime? {
+    written: WrittenTime = if not text.has('T') {
+      :day(try time.Date.parse(text))
+    } else if text.ends_with("Z") {
+      :utc(time.UnixSeconds.of(try time.parse(text)))
+    } else {
+      :local((try zone.parse("%FT%T", text)).local_time())
+    }
+
+    // The parsers also take offsets, fractions and leap seconds, which a history never shows.
+    if "{written}" == text { written } else { none }
   }
 }
 
@@ -64,8 +120,8 @@ type MinuteOfDay = Int where 0 <= it < 24 * 60
 
 pub data Hours { from: MinuteOfDay, to: MinuteOfDay } where from != to
 
-fn Hours.has(self, second: Int) -> Bool {
-  minute = second.floor_mod(86_400) / 60
+fn Hours.has(self, clock: time.TimeOfDay) -> Bool {
+  minute = 60 * clock.hour + clock.minute
   if @from < @to { @from <= minute < @to } else { minute >= @from or minute < @to }
 }
 

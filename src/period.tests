@@ -60,8 +60,12 @@ test "a period reads back from its words" (
   a: time.UnixSeconds,
   b: time.UnixSeconds,
   hours: Hours?,
+  has_zone: Bool,
 ) {
   (from, to) = (Boundary { second: Int(a) }, Boundary { second: Int(b) })
-  period = Period { from, to: if a < b { to } else { none }, hours }
-  expect parsed(period.words()) == period
+  zone = if has_zone { SiteZone.read("Europe/Berlin") } else { none }
+  options = PeriodOptions { from: :utc(a), to: if a < b { :utc(b) } else { none }, hours, zone }
+  period = parsed(options.words()) else panic("it's a period")
+  expect period.from == from and period.to == if a < b { to } else { none }
+  expect period.hours == hours and period.zone.map(it => "{it}") == zone.map(it => "{it}")
 }

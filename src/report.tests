@@ -75,7 +75,7 @@ fn real_lines(rows: [Row], period: Period) -> List<Text> {
     activity
   })
 
-  show.report_lines(site, Report(site, period))
+  show.report_lines(site, Report(site, period), period.zone)
 }
 
 // ## The model

@@ -155,7 +155,7 @@ fn send_report(edit connection: listener.Connection, snapshot: Frozen<State>, pe
   claim never uses saved_state.Store
 
   site = in_order(snapshot.inverters.all().keys()).map(it => read_activity(snapshot, it, period))
-  lines = cores.compute(() => show.report_lines(site, Report(site, period)))
+  lines = cores.compute(() => show.report_lines(site, Report(site, period), period.zone))
     else fail listener.EndReason.aborted
   for line in lines { connection.send("{line}\n") }
 }

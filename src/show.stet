@@ -67,17 +67,17 @@ pub fn trap_line(trap: StoredTrap, zone: SiteZone?) -> Text {
   "{date(trap.arrived, zone)}  {timestamp}  {label(trap.verdict).pad_end(12)}  {trap.summary}"
 }
 
-pub fn report_lines(site: [Activity], report: Report) -> List<Text> {
+pub fn report_lines(site: [Activity], report: Report, zone: SiteZone?) -> List<Text> {
   var lines = List<Text>()
   for tally in report.tallies {
     counts = "restarts {tally.restarts}  alone {tally.alone}  doubts {tally.doubts}"
     lines.push(about(site[tally.inverter].address, counts))
   }
 
-  for group in report.groups { lines.push(group_line(site, group)) }
+  for group in report.groups { lines.push(group_line(site, group, zone)) }
 
   for inverter in report.silent {
-    lines.push(about(site[inverter].address, "silent since {date(site[inverter].heard, none)}"))
+    lines.push(about(site[inverter].address, "silent since {date(site[inverter].heard, zone)}"))
   }
 
   (restarts, doubts) = (report.tallies.sum(it => it.restarts), report.tallies.sum(it => it.doubts))
@@ -88,7 +88,7 @@ pub fn report_lines(site: [Activity], report: Report) -> List<Text> {
 
 const max_names = 10
 
-fn group_line(site: [Activity], group: Group) -> Text {
+fn group_line(site: [Activity], group: Group, zone: SiteZone?) -> Text {
   inverters = inverters_of(group.restarts)
   var names = inverters.first_items(max_names).map(inverter => site[inverter].address).join(" ")
   if inverters.size > max_names { names.add(" and {inverters.size - max_names} more") }
@@ -99,5 +99,5 @@ fn group_line(site: [Activity], group: Group) -> Text {
   }
 
   (first, last) = (group.restarts[0], group.restarts[group.restarts.size - 1])
-  "{date(first.at, none)}  {what} until {date(last.at, none)}: {names}"
+  "{date(first.at, zone)}  {what} until {date(last.at, zone)}: {names}"
 }

@@ -1,8 +1,9 @@
 // The site's time zone, as --zone names it. The rules are built into the program, so nothing
 // depends on the machine's own zone or its files.
 import cli
+import time
 import tzdata
-import zone { Zone }
+import zone { LocalTime, Zone }
 
 pub type SiteZone { name: Text, rules: Zone }
 
@@ -18,6 +19,22 @@ pub SiteZone is FromText {
 
 // What the site's clock showed, to the second.
 pub fn SiteZone.write(self, moment: Moment) -> Text { @rules.format("%FT%T", moment) }
+
+pub fn SiteZone.time_of_day(self, moment: Moment) -> time.TimeOfDay { @rules.to_local(moment).time }
+
+// When the clock first shows this time, or none if it skips it.
+pub fn SiteZone.first_showing(self, shown: LocalTime) -> Moment? {
+  match @rules.to_moment(shown) {
+    :unique(first) | :ambiguous(first, _) => first
+    :skipped(_, _) => none
+  }
+}
+
+// That's midnight, unless the clock skips it. It's none if the clock skips the whole day.
+pub fn SiteZone.start_of_day(self, date: time.Date) -> Moment? {
+  start = @rules.start_of_day(date)
+  if @rules.to_local(start).date == date { start } else { none }
+}
 
 pub data ZoneOption {
   zone: SiteZone?,  // show times by this zone's clock, such as Europe/Berlin, and not in UTC
