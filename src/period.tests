@@ -69,3 +69,65 @@ test "a period reads back from its words" (
   expect period.from == from and period.to == if a < b { to } else { none }
   expect period.hours == hours and period.zone.map(it => "{it}") == zone.map(it => "{it}")
 }
+
+// ## Time zones
+
+// The second that this names as FROM, which has to be the one that it names as TO.
+fn meant_by(written: Str, zone: Str) -> Text? {
+  from = parsed("{written} --zone {zone}")?.from
+  expect parsed("1900-01-01 {written} --zone {zone}")?.to == from
+  "{time.Timestamp.of(Moment.from_seconds((try from).second))}"
+}
+
+// Berlin's clocks change at 02:00 and 03:00, and Havana's skip or repeat midnight. Santiago's go
+// back from midnight to 23:00. Samoa skipped a whole day.
+test meant_by {
+  "2027-03-28T01:59:59", "Europe/Berlin"  => "2027-03-28T00:59:59Z"
+  "2027-03-28T02:00:00", "Europe/Berlin"  => none
+  "2027-03-28T02:59:59", "Europe/Berlin"  => none
+  "2027-03-28T03:00:00", "Europe/Berlin"  => "2027-03-28T01:00:00Z"
+  "2027-03-28T02:30:00Z", "Europe/Berlin" => "2027-03-28T02:30:00Z"
+  "2027-10-31", "Europe/Berlin"           => "2027-10-30T22:00:00Z"
+  "2027-10-31T02:00:00", "Europe/Berlin"  => "2027-10-31T00:00:00Z"
+  "2027-10-31T02:59:59", "Europe/Berlin"  => "2027-10-31T00:59:59Z"
+  "2027-10-31T03:00:00", "Europe/Berlin"  => "2027-10-31T02:00:00Z"
+  "2027-11-01", "Europe/Berlin"           => "2027-10-31T23:00:00Z"
+  "2025-03-09", "America/Havana"          => "2025-03-09T05:00:00Z"
+  "2025-03-09T00:00:00", "America/Havana" => none
+  "2025-11-02", "America/Havana"          => "2025-11-02T04:00:00Z"
+  "2025-04-06", "America/Santiago"        => "2025-04-06T04:00:00Z"
+  "2011-12-30", "Pacific/Apia"            => none
+  "2011-12-31", "Pacific/Apia"            => "2011-12-30T10:00:00Z"
+}
+
+test "hours take in both passes of a repeated hour, and nothing for a skipped one" {
+  words = "2027-01-01 --hours 02:15-02:45 --zone Europe/Berlin"
+  expect takes_in(words, "2027-10-31T00:15:00Z") and takes_in(words, "2027-10-31T01:44:59.9Z")
+  expect not takes_in(words, "2027-10-31T00:45:00Z") and not takes_in(words, "2027-10-31T01:14:59Z")
+  expect not takes_in(words, "2027-03-28T00:30:00Z") and not takes_in(words, "2027-03-28T01:30:00Z")
+}
+
+test "TO has to be after FROM in time, however the two are written" {
+  expect parsed("2027-03-01T11:00:00 2027-03-01T10:00:01Z --zone Europe/Berlin") is not none
+  expect parsed("2027-03-01T10:00:00Z 2027-03-01T10:30:00 --zone Europe/Berlin") is none
+}
+
+test "the first and last local times can be asked for, though in UTC they're outside the calendar" {
+  zone = each("Asia/Tokyo", "America/Los_Angeles")
+  expect takes_in("0000-01-01 9999-12-31T23:59:59 --zone {zone}", "2027-03-01T00:00:00Z")
+  expect takes_in("0000-01-01T00:00:00 9999-12-31 --zone {zone}", "2027-03-01T00:00:00Z")
+}
+
+test "a local time has to be written as a history shows it" {
+  bad = each(
+    "2027-02-29T09:00:00",
+    "2027-3-1T9:00:00",
+    "2027-03-01T09:00",
+    "2027-03-01T24:00:00",
+    "2027-06-30T23:59:60",
+    "2027-03-01T09:00:00.5",
+    "2027-03-01T09:00:00z",
+    "2027-03-01T09:00:00+01:00",
+  )
+  expect meant_by(bad, "Europe/Berlin") is none
+}
