@@ -4,9 +4,11 @@ and a damaged file.
 
 The test runner sets PROGRAM and PORT, and starts this in an empty folder.
 """
+import datetime
 import os
 import pathlib
 import random
+import re
 import signal
 import socket
 import subprocess
@@ -16,6 +18,9 @@ PROGRAM = os.environ["PROGRAM"]
 PORT = int(os.environ["PORT"])
 MAX_DATAGRAM = 65_507
 MAX_INVERTERS = 10_000
+
+# The machine's own zone has to make no difference, to the collector or to the commands.
+os.environ["TZ"] = "JST-9"
 
 udp = socket.socket(socket.AF_INET, socket.SOCK_DGRAM)
 
@@ -134,6 +139,24 @@ def with_text(agent, text):
     return trap(agent, 6, 0, element(0x30, element(6, b"\x2b\x01") + element(4, text)))
 
 
+def in_kolkata(line):
+    """Converts a line's times from UTC, apart from one that a trap has in quotes."""
+    ahead = datetime.timedelta(hours=5, minutes=30)
+    return re.sub(r'(?<!")(\d{4}-..-..T..:..:..)Z',
+                  lambda utc: (datetime.datetime.fromisoformat(utc[1]) + ahead).isoformat(), line)
+
+
+def check_zones():
+    send_all([with_text("10.0.0.4", b"2027-03-01T10:00:00Z")], 1)
+    last = ask("traps", "10.0.0.4")[-1]
+    assert last.endswith('="2027-03-01T10:00:00Z"') and last[19] == "Z"
+    arrived = datetime.datetime.fromisoformat(last[:19] + "+00:00")
+    assert abs(arrived.timestamp() - time.time()) < 600
+
+    for words in ["inverters"], ["history", "10.0.0.5"], ["traps", "10.0.0.4"], ["report", "2000-01-01"]:
+        assert ask(*words, "--zone", "Asia/Kolkata") == [in_kolkata(line) for line in ask(*words)]
+
+
 def damage_a_saved_trap(server):
     """Stops the collector, damages a trap in its files, and returns that trap's datagram."""
     rng = random.Random(162)
@@ -219,6 +242,7 @@ try:
     check_largest_traps()
     check_garbage()
     check_full_site()
+    check_zones()
 
     shown = ask("inverters"), ask("history", "10.0.0.5"), ask("traps", "10.0.0.5")
     server.kill()

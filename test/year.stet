@@ -42,7 +42,8 @@ fn save_the_year() {
   }
 }
 
-fn expected_report() -> Text {
+// `dawn` writes a time in the hour when they wake, given its minutes and seconds.
+fn expected_report(dawn: fn(time.Date, Str) -> Text) -> Text {
   var lines = "{address(inverters - 1).pad_end(15)}  restarts {days}  alone {days}  doubts 0\n"
   for number in 0..inverters - 1 {
     lines.add("{address(number).pad_end(15)}  restarts {days}  alone 0  doubts 0\n")
@@ -51,12 +52,26 @@ fn expected_report() -> Text {
   names = List.filled_by(10, address).join(" ")
   for day in 0..days {
     date = time.Date { year: 2026, month: 1, day: 1 }.plus_days(day) else panic("it's a date")
-    lines.add(
-      "{date}T06:00:00Z  together: 999 inverters until {date}T06:16:38Z: {names} and 989 more\n"
-    )
+    (first, last) = (dawn(date, "00:00"), dawn(date, "16:38"))
+    lines.add("{first}  together: 999 inverters until {last}: {names} and 989 more\n")
   }
 
   "{lines}total  restarts 365000  doubts 0  inverters 1000 of 1000\n"
+}
+
+fn dawn_in_berlin(date: time.Date, rest: Str) -> Text {
+  is_summer = "{date}" >= "2026-03-29" and "{date}" < "2026-10-25"
+  "{date}T{if is_summer { "08" } else { "07" }}:{rest}"
+}
+
+fn check_report(program: Str, options: Str, expected: Str) {
+  command = "report 2026-01-01 2027-01-01 {options}"
+  began = Clock.monotonic()
+  shown = exec.output(exec.any_program(program, command.words().map(word => copy word)))
+  took = Clock.monotonic() - began
+  Console.print("{command} took {took}")
+  if shown != expected { panic("the report is wrong") }
+  if took > 10s { panic("the report is too slow") }
 }
 
 fn main() {
@@ -77,17 +92,8 @@ fn main() {
     else panic("the collector didn't start")
   if Exec.stream(server, :output)?.next() is none { panic("the collector didn't start") }
 
-  began = Clock.monotonic()
-  shown = exec.output(exec.any_program(program, [
-    "report",
-    "2026-01-01",
-    "2027-01-01",
-    "--port",
-    "{port}",
-  ]))
-  took = Clock.monotonic() - began
-  Console.print("the report took {took}")
-  if shown != expected_report() { panic("the report is wrong") }
-  if took > 10s { panic("the report is too slow") }
+  check_report(program, "--port {port}", expected_report((date, rest) => "{date}T06:{rest}Z"))
+  local = "--hours 07:00-14:01 --zone Europe/Berlin --port {port}"
+  check_report(program, local, expected_report(dawn_in_berlin))
   if exec.stop(server, :term, 30s) is not :exited(0) { panic("the collector didn't stop cleanly") }
 }
