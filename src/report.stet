@@ -43,6 +43,13 @@ pub proof fn adjoining_periods_add_up(entries: [Entry], a: Period, b: Period, wh
   claim doubts_in(entries, a) + doubts_in(entries, b) == doubts_in(entries, whole)
 }
 
+// However a zone's clock jumps, it adds no restart or doubt between two seconds, and drops none.
+pub proof fn a_zone_only_matters_to_hours(entries: [Entry], a: Period, b: Period) {
+  require a.from == b.from and a.to == b.to and a.hours is none and b.hours is none
+  claim restarts_in(entries, a) == restarts_in(entries, b)
+  claim doubts_in(entries, a) == doubts_in(entries, b)
+}
+
 // An inverter's position in the site, which is a list in the order of the addresses.
 pub type Position = Size
 

@@ -24,6 +24,14 @@ pub fn SiteZone.time_of_day(self, moment: Moment) -> time.TimeOfDay { @rules.to_
 
 // When the clock first shows this time, or none if it skips it.
 pub fn SiteZone.first_showing(self, shown: LocalTime) -> Moment? {
+  // The library promises nothing for the calendar's first and last years.
+  claim if 0 < shown.date.year < 9999 and result is some(first) { @rules.shows(first, shown) }
+  claim every moment: Moment {
+    if 0 < shown.date.year < 9999 and @rules.shows(moment, shown) {
+      result is some(first) and first <= moment
+    }
+  }
+
   match @rules.to_moment(shown) {
     :unique(first) | :ambiguous(first, _) => first
     :skipped(_, _) => none
