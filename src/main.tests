@@ -256,6 +256,74 @@ test "ten copies in a row are all withdrawn" {
   })
 }
 
+// Each is an ordinary trap's arrival and timestamp, in seconds.
+fn send_statuses(traps: [(Int, Int)]) {
+  for (seconds, timestamp) in traps { send_at(seconds, timestamp, status) }
+}
+
+test "a gateway's repeat of a lost trap doesn't keep the copies before it counted" {
+  has_every_repeat = each(false, true)
+  with_collector(() => {
+    for seconds in [1, 36, 71] { send_at(seconds, 1, cold_start) }
+
+    if has_every_repeat {
+      send_statuses([(135, 100), (170, 100), (200, 200), (235, 200), (270, 200), (300, 300)])
+    } else {
+      send_statuses([(135, 100), (200, 200), (300, 300)])
+    }
+
+    expect request("history 10.0.0.7") == """
+      2027-03-01T09:00:00Z  restart 1: cold start
+      2027-03-01T09:00:35Z  {withdrawn}
+      2027-03-01T09:01:10Z  {withdrawn}
+      end
+
+      """
+    expect request("inverters").contains("up since 2027-03-01T09:00:00Z")
+    expect request("inverters").contains("restarts 1  doubts 0")
+  })
+}
+
+test "late traps between two copies don't keep them counted, and a real boot loop still is" {
+  (has_second, is_real) = (each(false, true), each(false, true))
+  with_collector(() => {
+    for seconds in [1, 61] { send_at(seconds, 1, cold_start) }
+
+    send_at(100, 40, status)
+    if has_second { send_at(110, 50, status) }
+    send_at(121, 1, cold_start)
+    for seconds in [200, 300] {
+      send_at(seconds, if is_real { seconds - 120 } else { seconds }, status)
+    }
+
+    expect request("history 10.0.0.7") == """
+      2027-03-01T09:00:00Z  restart 1: cold start
+      2027-03-01T09:01:00Z  {if is_real { "restart 2: cold start" } else { withdrawn }}
+      2027-03-01T09:02:00Z  {if is_real { "restart 3: cold start" } else { withdrawn }}
+      end
+
+      """
+  })
+}
+
+test "a stray trap doesn't withdraw a restart that many traps bore out, or the one after it" {
+  with_collector(() => {
+    for seconds in [1, 101] { send_at(seconds, 1, cold_start) }
+
+    for seconds in 200..=2100 by 100 { send_at(seconds, seconds - 100, status) }
+
+    send_at(2201, 1, cold_start)
+    send_statuses([(2300, 2300), (2400, 200), (2500, 300)])
+    expect request("history 10.0.0.7") == """
+      2027-03-01T09:00:00Z  restart 1: cold start
+      2027-03-01T09:01:40Z  restart 2: cold start
+      2027-03-01T09:36:40Z  restart 3: cold start
+      end
+
+      """
+  })
+}
+
 const stuck = "doubtful: its timestamp is stuck at 0, so a restart can't be seen (not counted)"
 
 test "a timestamp that's stuck at 0 leaves one doubt, even across a crash" {
