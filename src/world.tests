@@ -364,6 +364,63 @@ test "once a timestamp has run through copies, just the real restarts are counte
   }
 }
 
+// ## Late traps whose originals were lost
+
+// It comes `pause` seconds after the trap that's ahead of it in the row, and `lateness` seconds
+// later than the gateway's quickest repeat would.
+data Straggler { place: Count, pause: Count, lateness: Count }
+
+// README.md gives these bounds. A late trap that passes for a restart is one of the 32.
+type Stragglers = List<Straggler> where it.size <= 2
+type Row = List<Count> where it.size <= 30
+
+// Any sooner, and delay and drift could explain a false start for as long as these rows last.
+const quickest_repeat = 36s
+
+fn World.deliver_late(edit self, lateness: Duration) {
+  sent = max(@now - lateness, @began())
+  arrival = beat_at(@now, u32(@uptime(@runs.size - 1, sent) / 10ms), none)
+  @deliveries.push(Delivery { arrival, run: @runs.size - 1, delay: @now - sent })
+}
+
+test "wherever late traps come in a row of copies, they keep no restart counted" (
+  pauses: Row,
+  stragglers: Stragglers,
+  first_delay: Delay,
+  next_delay: Delay,
+  drift: Drift,
+) {
+  opening: Step = :restart(:cold, 1, :delivered(first_delay))
+  var world = live([opening], drift, :any_trap, hours_to_rollover: 60, shortest_run: 90s)
+  original = world.deliveries[1]
+  world.now += quickest_repeat
+  for place in 0..=pauses.size {
+    for straggler in stragglers.filter(it => it.place % (pauses.size + 1) == place) {
+      world.now += 1s * straggler.pause
+      world.deliver_late(quickest_repeat + 1s * straggler.lateness)
+    }
+
+    if pauses.get(place) is some(pause) {
+      world.now += 1s * pause
+      arrival = Arrival { ..original.arrival, at: world.now }
+      world.deliveries.push(Delivery { ..original, arrival, delay: world.now - world.began() - 1s })
+    }
+  }
+
+  // A trap with the longest delay could be from a false run too, so the last has none.
+  for delay in [next_delay, 0] {
+    world.now += 1m
+    world.send(none, :delivered(delay))
+  }
+
+  var state = State()
+  for delivery in world.arrivals() { expect state.record(delivery.arrival) }
+
+  began = original.arrival.at - 10ms * original.arrival.ticks
+  expect restart_times(state) == [began]
+  expect state.inverters.get("a")?.tracker.run.started == began
+}
+
 // ## A timestamp that doesn't move
 
 data Beat { pause: Pause, start: Start? }
