@@ -10,6 +10,10 @@ import ./timing { Counter, Sighting, Start, jitter, max_delay }
 // last.
 pub const max_earlier_runs = 32
 
+// How many new traps it takes to bear out a run. A late trap whose original was lost looks new too,
+// so fewer than this never keep a false restart counted.
+const backers_needed = 3
+
 // What a trap turned out to be.
 pub type Verdict =
   | first
@@ -30,7 +34,8 @@ pub data Run {
   counter: Counter,
   follows_a_missed_run: Bool = false,  // The history has a doubt that says so.
   has_stuck: Bool = false,  // The history has a doubt that says so.
-  may_be_stale: Bool = false,  // No new trap has borne it out yet, so it may rest only on copies.
+  may_be_stale: Bool = false,  // It hasn't been borne out, so it may rest only on stale traps.
+  backers: u8 = 0,  // the new traps that speak for it, up to backers_needed
 }
 
 // The run that a doubtful trap would be from, if it's taken at its word. Later traps show whether
@@ -230,7 +235,14 @@ fn Tracker.is_false_restart(self, back: Size, trap: Sighting) -> Bool {
 
 // Whether the trap could be from this run, and was then sent after that moment.
 fn Run.ran_past(self, moment: Moment, trap: Sighting) -> Bool {
-  @counter.fits(trap, max_delay) and @counter.heard + @counter.advance(trap) > moment
+  @may_have_sent(trap) and @counter.heard + @counter.advance(trap) > moment
+}
+
+// If the run's newest trap was a late one, a prompt trap is too early for its counter, but still
+// fits its start.
+fn Run.may_have_sent(self, trap: Sighting) -> Bool {
+  @counter.fits(trap, max_delay)
+    or (@counter.lag(trap) < 0s and Counter { heard: @started, ticks: 0 }.fits(trap, max_delay))
 }
 
 fn Run.is_announced_by(self, trap: Sighting) -> Bool {
@@ -385,7 +397,7 @@ pub fn Tracker.observe(edit self, trap: Sighting) -> Outcome {
     }
     :withdraws_restart => {
       outcome.revised = @withdraw_false_restarts(trap)
-      if @run.counter.fits(trap, max_delay) { @follow(trap, edit outcome) }
+      if @run.may_have_sent(trap) { @follow(trap, edit outcome) }
       @forget_ended_runs()
     }
     :announcement => {
@@ -491,7 +503,8 @@ fn Tracker.follow(edit self, trap: Sighting, edit outcome: Outcome) {
 
 fn Tracker.advance_to(edit self, trap: Sighting) {
   @run.counter = trap.counter()
-  if @is_run_borne_out_by(trap) {
+  if @run.backers < backers_needed and @is_run_backed_by(trap) { @run.backers += 1 }
+  if @run.backers == backers_needed {
     @run.may_be_stale = false
     @earlier.truncate(1)
   }
@@ -499,11 +512,11 @@ fn Tracker.advance_to(edit self, trap: Sighting) {
 
 // The trap is new, and no earlier counter explains it. It also comes too long after the start to
 // have been held up along with it, or for a trap from before the start to be still on its way.
-fn Tracker.is_run_borne_out_by(self, trap: Sighting) -> Bool {
+fn Tracker.is_run_backed_by(self, trap: Sighting) -> Bool {
   not trap.is_copy
     and not trap.is_old_copy
     and not @run.may_have_overtaken(trap)
-    and not @earlier.any(run => run.counter.fits(trap, max_delay))
+    and not @earlier.any(run => run.may_have_sent(trap))
 }
 
 // Returns the run as it is once this trap of its own has arrived.

@@ -313,9 +313,23 @@ test "a very late trap doesn't withdraw a restart, though drift has blurred the 
 }
 
 test "a restart that new traps have borne out isn't withdrawn once another has followed it" {
-  opening = [trap(0s, 5h), cold(1h, 0s), again(cold(1h + 5m, 0s)), trap(1h + 10m, 10m)]
-  story = play(opening[..] + [trap(1h + 11m, 6h + 11m)])
-  expect story.verdicts == [:restart, :restart, :withdraws_restart, :doubtful(:off_pace)]
+  opening = [trap(0s, 5h), cold(1h, 0s), trap(1h + 1m, 1m), trap(1h + 2m, 2m)]
+  rest = [again(cold(1h + 5m, 0s)), trap(1h + 10m, 10m), trap(1h + 11m, 6h + 11m)]
+  expect play(opening[..] + rest).verdicts
+    == [:restart, :in_order, :in_order, :restart, :withdraws_restart, :doubtful(:off_pace)]
+}
+
+test "it takes three new traps to bear out a restart" {
+  (late, withdrawn) = each((2, 2), (3, 0))
+  lost = List.filled_by(late, i => trap(100s + 10s * i, 40s + 10s * i))
+  traps = [cold(0s, 0s), again(cold(1m, 0s))] + lost + [again(cold(3m, 0s)), trap(5m, 5m)]
+  expect play(traps).history.count(it => it.event is :withdrawn) == withdrawn
+}
+
+test "a late trap that passes for the real run's newest doesn't keep later copies counted" {
+  opening = [cold(6s, 1s), again(cold(61s, 1s)), trap(136s, 101s), again(cold(181s, 1s))]
+  story = play(opening[..] + [trap(300s, 300s), trap(400s, 400s)])
+  expect story.history == [entry(5s, :restart(:cold)), entry(1m, :withdrawn), entry(3m, :withdrawn)]
 }
 
 test "up to 32 restarts in a row are withdrawn" {
@@ -358,6 +372,8 @@ test "a counter that has jumped doesn't withdraw its own restart when drift blur
     cold(1000s, 0s),
     trap(2000s, 1900s),
     trap(2100s, 2000s),
+    trap(2200s, 2100s),
+    trap(2300s, 2200s),
     trap(24h, 24h - 100s),
   ])
   expect story.history[1..] == [entry(1000s, :restart(:cold)), entry(2100s, :counter_jump)]
