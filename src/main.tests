@@ -324,6 +324,24 @@ test "a stray trap doesn't withdraw a restart that many traps bore out, or the o
   })
 }
 
+test "a trap from before a restart doesn't withdraw it, though later ones may" {
+  is_real = each(true, false)
+  with_collector(() => {
+    for seconds in [6, 101] { send_at(seconds, 1, cold_start) }
+
+    send_at(132, 98, status)
+    send_statuses(if is_real { [(220, 120), (260, 160)] } else { [(220, 215), (260, 255)] })
+    expect request("history 10.0.0.7") == """
+      2027-03-01T09:00:05Z  restart 1: cold start
+      2027-03-01T09:01:40Z  {if is_real { "restart 2: cold start" } else { withdrawn }}
+      end
+
+      """
+    up_since = if is_real { "09:01:40" } else { "09:00:05" }
+    expect request("inverters").contains("up since 2027-03-01T{up_since}Z")
+  })
+}
+
 const stuck = "doubtful: its timestamp is stuck at 0, so a restart can't be seen (not counted)"
 
 test "a timestamp that's stuck at 0 leaves one doubt, even across a crash" {
