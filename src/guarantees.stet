@@ -139,10 +139,19 @@ pub fn a_visible_reset_is_shown(
   follower.observe(trap)
 }
 
-// A real restart is never withdrawn, however many starts `back` it is. Its run really began at
-// `opening.began`, and the collector dated it by the trap `first`. Any trap may follow that one: an
-// earlier run's, if it takes no more than 30 s, or this run's or a later one's, however long it
-// takes.
+// The run really began at `opening.began`, and the collector dated it by the trap `first`, which
+// came in time and before a rollover.
+spec fn is_dated_by(run: Run, first: Sighting, opening: Boot) -> Bool {
+  was_delivered(opening.truth, first.arrived, first.ticks)
+    and 0 <= opening.began <= opening.truth.sent
+    and opening.truth.counted < turn
+    and keeps_time(opening.truth.sent - opening.began, opening.truth.counted)
+    and run.started.micros() == first.arrived.micros() - tick * first.ticks
+}
+
+// A real restart is never withdrawn, however many starts `back` it is. Any trap may follow the one
+// that it was dated by: an earlier run's, if it takes no more than 30 s, or this run's or a later
+// one's, however long it takes.
 pub fn a_real_restart_is_never_withdrawn(
   edit follower: Tracker,
   back: Size,
@@ -152,17 +161,52 @@ pub fn a_real_restart_is_never_withdrawn(
   truth: ProofOnly<Truth>,
 ) -> Outcome {
   proved require back <= follower.earlier.size
-  proved require was_delivered(opening.truth, first.arrived, first.ticks)
-  proved require 0 <= opening.began <= opening.truth.sent and opening.truth.counted < turn
-  proved require keeps_time(opening.truth.sent - opening.began, opening.truth.counted)
-  proved require follower.run_at(back).started.micros()
-    == first.arrived.micros() - tick * first.ticks
+  proved require is_dated_by(follower.run_at(back), first, opening)
   proved require came_at_last(truth, trap.arrived, trap.ticks) and first.arrived <= trap.arrived
 
   // This run's counter is at most 0.1% fast, and a later run's has counted even less.
   proved require (truth.sent <= opening.began and was_delivered(truth, trap.arrived, trap.ticks))
     or 1_000 * (truth.counted - opening.truth.counted)
       <= 1_001 * max(truth.sent - opening.truth.sent, 0)
+
+  claim not result.withdraws(back)
+
+  follower.observe(trap)
+}
+
+// The run is under a year old, its counter isn't days ahead of that, and its newest trap came in
+// time.
+spec fn was_followed(run: Run, newest: Truth, now: Moment) -> Bool {
+  was_delivered(newest, run.counter.heard, run.counter.ticks)
+    and newest.counted < turn
+    and run.counter.heard <= now
+    and now.micros() <= run.started.micros() + 365 * 86_400 * second
+    and tick * run.counter.ticks
+      <= run.counter.heard.micros() - run.started.micros() + 86_400 * second
+}
+
+// Nor does a trap from the run before it withdraw a real restart, however late it is. `newest` has
+// the truth about the newest trap of each earlier run.
+pub fn a_late_trap_withdraws_no_restart(
+  edit follower: Tracker,
+  back: Size,
+  first: Sighting,
+  opening: ProofOnly<Boot>,
+  newest: ProofOnly<List<Truth>>,
+  trap: Sighting,
+  truth: ProofOnly<Truth>,
+) -> Outcome {
+  proved require back <= follower.earlier.size == newest.size
+  proved require is_dated_by(follower.run_at(back), first, opening)
+  proved require came_at_last(truth, trap.arrived, trap.ticks) and first.arrived <= trap.arrived
+  proved require truth.sent <= opening.began
+
+  // The counter of the trap's own run is at most 0.1% fast, and it's behind those of older runs.
+  proved require every i in back..newest.size {
+    was_followed(follower.earlier[i], newest[i], trap.arrived)
+      and newest[i].sent <= opening.began
+      and 1_000 * (truth.counted - newest[i].counted) <= 1_001 * max(truth.sent - newest[i].sent, 0)
+  }
 
   claim not result.withdraws(back)
 
