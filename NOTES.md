@@ -11,7 +11,7 @@
 5. When a trap leaves it unclear whether an inverter restarted, the collector says so.
 6. What I've seen in the history is still there after the collector crashes or is restarted.
 7. Once an inverter's timestamp shows that it kept running, that run's duplicates and late traps leave no restart counted, up to 32 in a row, and with up to two late traps whose originals were lost. That's only for a run that was heard of in time. If the first trap to show its start was itself over 30 s late, the copies stay counted, and a jump of the counter is shown.
-8. A restart that really happened is never withdrawn because of a trap that's within the tolerances.
+8. A restart that really happened is never withdrawn because of a trap that's within the tolerances. Nor is it by one that was sent before it, however late that arrives, if the inverter's other traps came in time.
 9. No entry of a history is removed or redated, and the counts always agree with it.
 10. A report agrees with the histories as they stood at one moment. Each restart that it takes in is counted once, either as alone or in one "together" group.
 11. The restarts and doubts of two adjoining periods add up to those of the whole.

@@ -90,6 +90,11 @@ pub fn Counter.fits(self, trap: Sighting, tolerance: Duration) -> Bool {
 // for a trap that was overtaken.
 pub fn Counter.advance(self, trap: Sighting) -> Duration { (trap.arrived - @heard) - @lag(trap) }
 
+// Whether a trap that fits was sent after this moment, even if the counter's newest was delayed.
+pub fn Counter.surely_sent_after(self, trap: Sighting, moment: Moment) -> Bool {
+  @heard + @advance(trap) - moment > max_delay + drift(trap.arrived - @heard)
+}
+
 pub fn Counter.rolls_over_before(self, trap: Sighting) -> Bool {
   10ms * @ticks + @advance(trap) >= counter_period
 }

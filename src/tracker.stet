@@ -233,9 +233,9 @@ fn Tracker.is_false_restart(self, back: Size, trap: Sighting) -> Bool {
     and @earlier[back..].any(older => older.ran_past(run.started, trap))
 }
 
-// Whether the trap could be from this run, and was then sent after that moment.
+// Whether the trap could be from this run, and was then surely sent after that moment.
 fn Run.ran_past(self, moment: Moment, trap: Sighting) -> Bool {
-  @may_have_sent(trap) and @counter.heard + @counter.advance(trap) > moment
+  @may_have_sent(trap) and @counter.surely_sent_after(trap, moment)
 }
 
 // If the run's newest trap was a late one, a prompt trap is too early for its counter, but still

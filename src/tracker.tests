@@ -305,6 +305,12 @@ test "a late trap from before a real restart doesn't withdraw it" {
     == entry(10h, :restart(:cold))
 }
 
+test "a trap that was sent just before a restart leaves it counted, whenever it arrives" {
+  late = trap(101s + 1s * each(0..=90), 99_990ms)
+  story = play([cold(each(1s, 6s, 31s), 1s), cold(101s, 1s), late, trap(220s, 120s)])
+  expect story.history[1] == entry(100s, :restart(:cold))
+}
+
 test "a very late trap doesn't withdraw a restart, though drift has blurred the run before it" {
   opening = [cold(0s, 0s), again(cold(90s, 0s)), trap(48h + 90s, 48h)]
   story = play(opening[..] + [again(trap(48h + 90s + 40s, 48h))])
