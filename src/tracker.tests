@@ -311,6 +311,20 @@ test "a trap that was sent just before a restart leaves it counted, whenever it 
   expect story.history[1] == entry(100s, :restart(:cold))
 }
 
+// It starts at 0, 1000 and 1100. A trap of the first run's that takes 1000 s fits the second's.
+fn three_starts() -> List<Sighting> { [cold(1s, 1s), cold(1001s, 1s), cold(1101s, 1s)] }
+
+test "a late trap from an older run doesn't withdraw a restart that's been borne out" {
+  backers = [trap(1200s, 100s), trap(1300s, 200s), trap(1400s, 300s)]
+  story = play(three_starts() + backers + [trap(1550s, 550s), trap(1600s, 500s)])
+  expect story.history[2..] == [entry(1100s, :restart(:cold))]
+}
+
+test "a restart that such a trap withdrew sooner counts again when its timestamp runs on" {
+  story = play(three_starts() + [trap(1550s, 550s), trap(1700s, 600s), trap(1800s, 700s)])
+  expect story.history[2..] == [entry(1100s, :withdrawn), entry(1100s, :restart(:cold))]
+}
+
 test "a very late trap doesn't withdraw a restart, though drift has blurred the run before it" {
   opening = [cold(0s, 0s), again(cold(90s, 0s)), trap(48h + 90s, 48h)]
   story = play(opening[..] + [again(trap(48h + 90s + 40s, 48h))])
