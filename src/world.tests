@@ -421,6 +421,53 @@ test "wherever late traps come in a row of copies, they keep no restart counted"
   expect state.inverters.get("a")?.tracker.run.started == began
 }
 
+// ## One trap from before a restart
+
+// When it's sent, in seconds from the first of three starts, which are 600 s and 90 s apart.
+type Sending = Int where 2 <= it < 690
+type Prompt = List<Delay> where it.size <= 5
+
+test "however late one trap is, the restarts that came after it was sent end up counted" (
+  sending: Sending,
+  delays: (Delay, Delay, Delay),
+  backers: Prompt,
+  pause: Count,
+  drift: Drift,
+) {
+  var world = live([], drift, :any_trap, hours_to_rollover: 60, shortest_run: 90s)
+  for (delay, length) in [(delays.0, 599s), (delays.1, 89s), (delays.2, 0s)] {
+    world.take_step(:restart(:cold, 1, :delivered(delay)))
+    world.now += length
+  }
+
+  starts = world.deliveries[1..].map(it => it.arrival.at - 10ms * it.arrival.ticks)
+  for delay in backers {
+    world.now += 1m + 1s
+    world.send(none, :delivered(delay))
+  }
+
+  world.now += 31s + 1s * pause
+  sent = world.runs[1].began + 1s * sending
+  run = if sent < world.runs[2].began { 1 } else { 2 }
+  arrival = beat_at(world.now, u32(world.uptime(run, sent) / 10ms), none)
+  world.deliveries.push(Delivery { arrival, run, delay: world.now - sent })
+  for _ in 0..2 {
+    world.now += 1m
+    world.send(none, :delivered(0))
+  }
+
+  var state = State()
+  for delivery in world.arrivals() { expect state.record(delivery.arrival) }
+
+  expect restart_times(state) == starts
+
+  // Until the last restart is borne out, a trap of the first run's can look just like the second
+  // run going on. NOTES.md has the question.
+  if run == 2 or backers.size >= 3 {
+    expect not shown(state).any(it => it.event is :withdrawn and starts.has(it.at))
+  }
+}
+
 // ## A timestamp that doesn't move
 
 data Beat { pause: Pause, start: Start? }
