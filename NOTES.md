@@ -1,6 +1,7 @@
 # Notes
 
 ## Open questions
+- Rules 7 and 8 clash on one kind of input. Which should give way? Take cold 1:1, cold 1001:1, cold 1101:1 and 1550:550, as arrival:timestamp in seconds. Either the third coldStart was a copy and the second run kept going, or it was real and the last trap is the first run's, 1,000 s late. Nothing tells those apart. Waiting for a second trap would leave copies counted for any inverter that sends only one, so for now rule 7 is kept, and the restart is withdrawn. README.md says when it counts again.
 - When the site's clock goes back, should a time in the repeated hour be marked, say with its offset? For now it's written just as the clock showed it, as the ticket asks, so 02:10:00 can follow 02:50:00. Rule 4 is taken to be about the order in which things happened, which a zone never changes.
 
 ## What must always hold
@@ -11,7 +12,7 @@
 5. When a trap leaves it unclear whether an inverter restarted, the collector says so.
 6. What I've seen in the history is still there after the collector crashes or is restarted.
 7. Once an inverter's timestamp shows that it kept running, that run's duplicates and late traps leave no restart counted, up to 32 in a row, and with up to two late traps whose originals were lost. That's only for a run that was heard of in time. If the first trap to show its start was itself over 30 s late, the copies stay counted, and a jump of the counter is shown.
-8. A restart that really happened is never withdrawn because of a trap that's within the tolerances. Nor is it by one that was sent before it, however late that arrives, if the inverter's other traps came in time.
+8. A restart that really happened is never withdrawn because of a trap that's within the tolerances. Nor is it by one that was sent before it, however late that arrives, if the inverter's other traps came in time. The one exception is the open question above.
 9. No entry of a history is removed or redated, and the counts always agree with it.
 10. A report agrees with the histories as they stood at one moment. Each restart that it takes in is counted once, either as alone or in one "together" group.
 11. The restarts and doubts of two adjoining periods add up to those of the whole.
@@ -31,7 +32,7 @@
 - For 30 s after a restart, a start trap that could be from the run before isn't taken for its announcement.
 - A trap is a copy if one with the same timestamp and contents came from that inverter in the last hour. One that matches an older kept trap isn't a copy, but doesn't bear out a restart either.
 - A late trap whose original never came can't be told from a copy, so its restart is withdrawn in the same way.
-- A restart that a build from before rule 7 saved is taken as borne out.
+- A restart that an earlier build took as borne out still is, as is any from before rule 7. But one trap can withdraw it until three more have borne it out.
 - A timestamp is stuck if the last trap to arrive from that inverter had 0, even if that was a duplicate or late. The doubt has the time of the trap that raised it, and stays if the timestamp later moves.
 - Runs that were overtaken by one restart share one doubt, which has that restart's time.
 - A restart that would be dated before the previous entry in the history gets that entry's time.

@@ -215,7 +215,9 @@ pub fn a_late_trap_withdraws_no_restart(
 
 // The run hasn't been borne out, or is known from nothing but the trap that it was dated by.
 spec fn rests_on_stale_traps(run: Run) -> Bool {
-  run.may_be_stale or run.started.micros() == run.counter.heard.micros() - tick * run.counter.ticks
+  run.may_be_stale
+    or (run.backers == 0
+      and run.started.micros() == run.counter.heard.micros() - tick * run.counter.ticks)
 }
 
 // A false one is, wherever it comes in a series. Stale traps passed for a restart, `back` starts

@@ -54,6 +54,7 @@ pub type Tracker {
   pub readonly latest: Moment,  // the time of the newest entry in the history
   pub readonly rival: Rival? = none,
   pub readonly earlier: List<Run> = [],  // the runs that may turn out to be going on, latest first
+  pub readonly withdrawn: Run? = none,   // the latest run that this one's newest trap withdrew
 }
 
 pub Tracker is store.Row {
@@ -145,6 +146,7 @@ pub fn Tracker.later_by(self, gain: Duration) -> Tracker {
     run: @run.later_by(gain),
     rival: @rival.map(rival => Rival { ..rival, run: rival.run.later_by(gain) }),
     earlier: @earlier.map(run => run.later_by(gain)),
+    withdrawn: @withdrawn.map(run => run.later_by(gain)),
   }
 }
 
@@ -220,10 +222,19 @@ fn Tracker.shows_a_false_restart(self, trap: Sighting) -> Bool {
   false
 }
 
+// A very late trap from a still older run can speak against a real restart. So one that's been
+// borne out only loses a backer to the first trap that does, and is withdrawn by the second.
+fn Tracker.is_false_restart(self, back: Size, trap: Sighting) -> Bool {
+  require back < @earlier.size
+
+  run = @run_at(back)
+  @is_contradicted(back, trap) and (run.may_be_stale or run.backers < backers_needed)
+}
+
 // A trap that's held up for longer than max_delay can pass for a restart. It's found out when a
 // trap from an earlier counter shows that it ran on, well after it should have stopped.
 // Fitting that counter isn't enough, since days of drift let it fit a late trap of this run's too.
-fn Tracker.is_false_restart(self, back: Size, trap: Sighting) -> Bool {
+fn Tracker.is_contradicted(self, back: Size, trap: Sighting) -> Bool {
   require back < @earlier.size
 
   run = @run_at(back)
@@ -307,10 +318,18 @@ fn Tracker.judge_stray(self, trap: Sighting) -> Verdict {
   if @shows_a_missed_run(trap) { return :doubtful(:missed_run) }
   if trap.is_copy { return :duplicate }
   if trap.surely_began_after(@run.started) {
-    return :doubtful(if trap.ticks < @run.counter.ticks { :fell_back } else { :off_pace })
+    fell_back = trap.ticks < @run.counter.ticks or @resumed_run(trap) is not none
+    return :doubtful(if fell_back { :fell_back } else { :off_pace })
   }
 
   if @run.may_have_overtaken(trap) { :late } else { :doubtful(:off_pace) }
+}
+
+// The run that was just withdrawn, if the trap goes on from it. As a rival it can count again,
+// since the trap that withdrew it may only have been a late one.
+fn Tracker.resumed_run(self, trap: Sighting) -> Run? {
+  run = try @withdrawn
+  if run.counter.fits(trap, max_delay) { run.after(trap) } else { none }
 }
 
 // If this run's first trap hadn't overtaken it, the trap would have been a restart. It's too late
@@ -384,6 +403,7 @@ pub fn Tracker.observe(edit self, trap: Sighting) -> Outcome {
   claim every i in 1..result.added.size { result.added[i - 1].at <= result.added[i].at }
 
   var outcome = Outcome { verdict: @judge(trap) }
+  if outcome.verdict is not :withdraws_restart { @weigh_against_run(trap) }
   match outcome.verdict {
     :restart if not @rival_fits(trap) => @restart(run_of(trap), edit outcome)
     :restart | :confirms_restart => {
@@ -396,8 +416,10 @@ pub fn Tracker.observe(edit self, trap: Sighting) -> Outcome {
       @add(trap.arrived, :counter_jump, edit outcome)
     }
     :withdraws_restart => {
+      withdrawn: Run? = if @is_false_restart(0, trap) { @run } else { none }
       outcome.revised = @withdraw_false_restarts(trap)
       if @run.may_have_sent(trap) { @follow(trap, edit outcome) }
+      @withdrawn = withdrawn
       @forget_ended_runs()
     }
     :announcement => {
@@ -433,6 +455,12 @@ pub fn Tracker.observe(edit self, trap: Sighting) -> Outcome {
   outcome
 }
 
+fn Tracker.weigh_against_run(edit self, trap: Sighting) {
+  if @run.backers == backers_needed and not @earlier.is_empty() and @is_contradicted(0, trap) {
+    @run.backers -= 1
+  }
+}
+
 // A new warm start of that kind leaves this doubt whatever else its timestamp shows.
 fn Tracker.doubt_start_without_reset(edit self, trap: Sighting, edit outcome: Outcome) {
   if outcome.verdict is :doubtful(:start_without_reset)
@@ -448,6 +476,7 @@ fn Tracker.restart(edit self, run: Run, edit outcome: Outcome) {
   @earlier.insert(0, @run)
   @earlier.truncate(max_earlier_runs)
   @run = run
+  @withdrawn = none
 }
 
 // A run that has been borne out really did end the ones before it.
@@ -503,6 +532,7 @@ fn Tracker.follow(edit self, trap: Sighting, edit outcome: Outcome) {
 
 fn Tracker.advance_to(edit self, trap: Sighting) {
   @run.counter = trap.counter()
+  @withdrawn = none
   if @run.backers < backers_needed and @is_run_backed_by(trap) { @run.backers += 1 }
   if @run.backers == backers_needed {
     @run.may_be_stale = false
@@ -545,7 +575,8 @@ fn Tracker.suspect(edit self, trap: Sighting, doubt: Doubt, edit outcome: Outcom
     }
   }
 
-  @rival = Rival { run: run_of(trap), doubt, since: trap.arrived, replaced: @rival?.first_doubt() }
+  run = if doubt is :fell_back and @resumed_run(trap) is some(it) { it } else { run_of(trap) }
+  @rival = Rival { run, doubt, since: trap.arrived, replaced: @rival?.first_doubt() }
 }
 
 // Whether a restart is the one that's in doubt. A trap that may only have been delayed mustn't lend

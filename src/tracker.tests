@@ -320,6 +320,14 @@ test "a late trap from an older run doesn't withdraw a restart that's been borne
   expect story.history[2..] == [entry(1100s, :restart(:cold))]
 }
 
+test "a second trap does withdraw it, though a gateway repeats the first" {
+  backers = [trap(135s, 100s), trap(235s, 200s), trap(335s, 300s)]
+  traps = [cold(1s, 1s), again(cold(36s, 1s))][..] + backers + [trap(400s, 400s)]
+  expect play(traps).history[1..] == [entry(35s, :restart(:cold)), entry(400s, :doubt(:off_pace))]
+  expect play(traps + [again(trap(435s, 400s)), trap(500s, 500s)]).history[1..]
+    == [entry(35s, :withdrawn)]
+}
+
 test "a restart that such a trap withdrew sooner counts again when its timestamp runs on" {
   story = play(three_starts() + [trap(1550s, 550s), trap(1700s, 600s), trap(1800s, 700s)])
   expect story.history[2..] == [entry(1100s, :withdrawn), entry(1100s, :restart(:cold))]

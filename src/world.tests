@@ -451,7 +451,9 @@ test "however late one trap is, the restarts that came after it was sent end up 
   run = if sent < world.runs[2].began { 1 } else { 2 }
   arrival = beat_at(world.now, u32(world.uptime(run, sent) / 10ms), none)
   world.deliveries.push(Delivery { arrival, run, delay: world.now - sent })
-  for _ in 0..2 {
+
+  // It takes two new traps, and one of these may have the same bytes as the late one.
+  for _ in 0..3 {
     world.now += 1m
     world.send(none, :delivered(0))
   }
