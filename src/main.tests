@@ -720,10 +720,12 @@ fn play(traps: [Sent]) {
 }
 
 // A new collector, which began on 2027-02-27 and has had these traps.
-fn with_site(traps: [Sent], scene: fn()) {
+fn with_site(traps: [Sent], scene: fn()) { with_site_since("2027-02-27T09:00:00Z", traps, scene) }
+
+fn with_site_since(began: Str, traps: [Sent], scene: fn()) {
   with_collector(() => {
     send_sigterm()
-    move_clock(-48h)
+    move_clock(moment(began) - moment("09:00:00"))
     start([])
     play(traps)
     scene()
@@ -915,6 +917,9 @@ test "a bad option gets a message and no report" {
     "2027-03-01T11:00:00",
     "2027-03-01T10:00:00Z 2027-03-01T11:00:00 --zone Europe/Berlin",
     "2027-03-28T02:30:00 --zone Europe/Berlin",
+    "2026-10-25T02:30:00+02:00",
+    "2026-10-25T03:30:00+02:00 --zone Europe/Berlin",
+    "2026-10-25T02:05:00+01:00 2026-10-25T02:30:00+02:00 --zone Europe/Berlin",
   )
   with_collector(() => {
     run = run_command("report {options} --port 8090")
@@ -1018,11 +1023,48 @@ fn autumn_night() -> List<Sent> {
 test "a history keeps every entry in its place when the site's clock goes back" {
   with_site(autumn_night(), () => {
     expect printed("history 10.0.0.1 --zone Europe/Berlin") == """
-      2027-10-31T02:59:00  restart 1: cold start
-      2027-10-31T02:00:00  restart 2: cold start
-      2027-10-31T02:01:00  restart 3: cold start
-      2027-10-31T02:59:00  doubtful: its timestamp doesn't match the time that has passed (not counted); later traps may settle this
+      2027-10-31T02:59:00+02:00  restart 1: cold start
+      2027-10-31T02:00:00+01:00  restart 2: cold start
+      2027-10-31T02:01:00+01:00  restart 3: cold start
+      2027-10-31T02:59:00+01:00  doubtful: its timestamp doesn't match the time that has passed (not counted); later traps may settle this
       """
+  })
+}
+
+// Berlin's clocks go back at 01:00:00Z.
+fn with_repeated_hour(more: [Sent], scene: fn()) {
+  times: List<Str> = ["00:10", "00:59", "01:00", "01:01", "01:10", "02:00"]
+  night = times.flat_map(time => restarts("10.0.0.1", ["2026-10-25T{time}:00Z"]))
+  traps = restarts("10.0.0.1", ["2026-10-24T23:59:59Z"]) + night + more
+  with_site_since("2026-10-24T23:00:00Z", traps, scene)
+}
+
+test "a time that the site's clock shows twice has its offset, and no other does" {
+  with_repeated_hour(restarts("10.0.0.2", ["2026-11-01T05:59:59Z"]), () => {
+    expect printed("history 10.0.0.1 --zone Europe/Berlin") == """
+      2026-10-25T01:59:59  restart 1: cold start
+      2026-10-25T02:10:00+02:00  restart 2: cold start
+      2026-10-25T02:59:00+02:00  restart 3: cold start
+      2026-10-25T02:00:00+01:00  restart 4: cold start
+      2026-10-25T02:01:00+01:00  restart 5: cold start
+      2026-10-25T02:10:00+01:00  restart 6: cold start
+      2026-10-25T03:00:00  restart 7: cold start
+      """
+    expect printed("traps 10.0.0.1 --zone Europe/Berlin").starts_with("2026-10-25T02:00:00+02:00  ")
+    expect printed("inverters --zone America/New_York").lines()[1]
+      == "10.0.0.2         up since 2026-11-01T01:59:59-04:00  last heard 2026-11-01T01:00:00-05:00  restarts 1  doubts 0  traps 1"
+  })
+}
+
+test "a report takes a time with the zone's offset, and shows one in a repeated hour" {
+  with_repeated_hour([], () => {
+    for from in ["2026-10-25T02:30:00+02:00", "2026-10-25T02:30:00"] {
+      expect report("{from} 2026-10-25T02:05:00+01:00 --zone Europe/Berlin") == """
+        10.0.0.1         restarts 3  alone 3  doubts 0
+        2026-10-25T02:59:00+02:00  loop: 3 restarts until 2026-10-25T02:01:00+01:00: 10.0.0.1
+        total  restarts 3  doubts 0  inverters 1 of 1
+        """
+    }
   })
 }
 
