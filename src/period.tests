@@ -1,3 +1,5 @@
+import tzdata
+
 fn parsed(words: Str) -> Period? { from_words(words.words().list()) }
 
 fn takes_in(words: Str, moment: Str) -> Bool {
@@ -98,6 +100,35 @@ test meant_by {
   "2025-04-06", "America/Santiago"        => "2025-04-06T04:00:00Z"
   "2011-12-30", "Pacific/Apia"            => none
   "2011-12-31", "Pacific/Apia"            => "2011-12-30T10:00:00Z"
+}
+
+// Each change of the zone's clock from 1800 to 2040, and how far it goes back.
+fn changes(rules: zone.Zone) -> List<(Moment, Duration)> {
+  var found = List<(Moment, Duration)>(), at = Moment.from_seconds(-170 * 365 * 86_400)
+  while rules.next_change(at) is some(next) and next.seconds() < 70 * 365 * 86_400 {
+    found.push((next, 1s * (rules.offset_at(at).seconds - rules.offset_at(next).seconds)))
+    at = next
+  }
+
+  found
+}
+
+test "in every zone, a time that's shown reads back as its own second" {
+  set_time_limit(120s)
+  for name in tzdata.names() {
+    site = SiteZone.read(name) else panic("it's a zone")
+    for (change, back) in changes(tzdata.load(name) else panic("it's a zone")) {
+      for from_change in [-back.abs() - 1ms, -back.abs(), -1ms, 0s, back.abs() - 1ms, back.abs()] {
+        moment = change + from_change
+        shown = site.write(moment)
+        written = WrittenTime.read(shown) else panic("{shown} can't be read in {name}")
+        expect (name, written.boundary(site).second) == (name, moment.seconds())
+
+        has_offset = shown.size > "2027-10-31T02:00:00".size
+        expect (name, shown, has_offset) == (name, shown, -back <= from_change < back)
+      }
+    }
+  }
 }
 
 test "hours take in both passes of a repeated hour, and nothing for a skipped one" {
