@@ -2,13 +2,12 @@
 
 ## Open questions
 - Rules 7 and 8 clash on one kind of input. Which should give way? Take cold 1:1, cold 1001:1, cold 1101:1 and 1550:550, as arrival:timestamp in seconds. Either the third coldStart was a copy and the second run kept going, or it was real and the last trap is the first run's, 1,000 s late. Nothing tells those apart. Waiting for a second trap would leave copies counted for any inverter that sends only one, so for now rule 7 is kept, and the restart is withdrawn. README.md says when it counts again.
-- When the site's clock goes back, should a time in the repeated hour be marked, say with its offset? For now it's written just as the clock showed it, as the ticket asks, so 02:10:00 can follow 02:50:00. Rule 4 is taken to be about the order in which things happened, which a zone never changes.
 
 ## What must always hold
 1. No packet crashes the collector or makes it read past the packet's end, whatever its lengths claim.
 2. When an inverter's timestamp resets, I see a restart, even if its announcement was lost.
 3. No restart is counted twice, and a duplicate, a late packet or a counter rollover isn't counted at all.
-4. An inverter's history never runs backward, whatever its timestamps or the collector's clock do.
+4. An inverter's history never runs backward, even as shown, whatever its timestamps or the collector's clock do.
 5. When a trap leaves it unclear whether an inverter restarted, the collector says so.
 6. What I've seen in the history is still there after the collector crashes or is restarted.
 7. Once an inverter's timestamp shows that it kept running, that run's duplicates and late traps leave no restart counted, up to 32 in a row, and with up to two late traps whose originals were lost. That's only for a run that was heard of in time. If the first trap to show its start was itself over 30 s late, the copies stay counted, and a jump of the counter is shown.
@@ -19,6 +18,7 @@
 12. A report changes nothing that's saved, and traps are still collected while it runs.
 13. Without `--zone`, every listing and report is in UTC, whatever the machine's own time zone is.
 14. A zone changes nothing that's saved, and no restart or doubt is added to a history or dropped from it.
+15. In any zone, each time that's shown stands for just one moment.
 
 ## Other rules
 - A warm start whose timestamp runs on is doubtful, and so is a second restart within 30 s on timing alone. A new start trap whose timestamp hasn't gone up still counts, though reordering can fool that.
@@ -44,8 +44,9 @@
 - The community is never saved or shown, and nothing is ever sent to an inverter.
 - A datagram with an indefinite length, a constructed value or bytes after its end is discarded. A value of an unknown type is kept in hex, and an unsigned number may lack its leading zero byte.
 - `inverters` and `report` put addresses in numeric order, IPv4 first.
-- A report's times have to be written just as `history` shows them, or as a date. An offset, a fraction, a leap second and 24:00 are bad options. Hours that end at midnight end with 00:00.
-- A local FROM or TO that the clock showed twice means the first time. One that the clock skipped doesn't exist, and is a bad option. A date whose midnight was skipped begins when the clock jumped, and is only a bad option if the whole day was.
+- A report's times have to be written just as `history` shows them, or as a date. A fraction, a leap second, 24:00 and an offset such as +0100 or -00:00 are bad options. Hours that end at midnight end with 00:00.
+- An offset that isn't whole minutes, as some were before 1972, is written with its seconds.
+- A local FROM or TO that the clock showed twice, and that has no offset, means the first time. One that the clock skipped doesn't exist, and is a bad option. A date whose midnight was skipped begins when the clock jumped, and is only a bad option if the whole day was.
 - `--hours` go by what the clock showed at each entry, so they take in both passes of a repeated hour.
 - With a zone, the order of lines, the gaps in a group and whether TO is after FROM still go by the time that really passed.
 - A zone's name is case-sensitive. Its rules are built into the program, and the machine's own zone files aren't read.

@@ -1,8 +1,8 @@
 // The times that a report takes in, and how a technician writes them.
 import cli
 import time
-import zone { LocalTime }
-import ./site_zone { SiteZone }
+import zone
+import ./site_zone { SiteTime, SiteZone }
 
 // The hours go by the zone's clock, or by UTC if there's no zone.
 pub data Period { from: Boundary, to: Boundary?, hours: Hours?, zone: SiteZone? = none }
@@ -51,6 +51,7 @@ pub PeriodOptions is cli.Cli {
 pub table BadPeriod | message: LogLine {
   no_zone           | "a time of day in FROM or TO needs a Z, or else --zone"
   skipped           | "FROM or TO doesn't exist in that zone, whose clock skips it"
+  wrong_offset      | "FROM or TO has an offset that isn't the zone's at that time"
   out_of_order      | "TO has to be after FROM"
 }
 
@@ -74,7 +75,7 @@ pub fn from_words(words: [Str]) -> Period? {
   cli.parse<PeriodOptions>("report", words).period() catch _ { none }
 }
 
-pub type WrittenTime = day(time.Date) | local(LocalTime) | utc(time.UnixSeconds)
+pub type WrittenTime = day(time.Date) | local(SiteTime) | utc(time.UnixSeconds)
 
 // It's the same for FROM as for TO, so a period that begins where another ends adjoins it.
 fn WrittenTime.boundary(self, zone: SiteZone?) -> Boundary {
@@ -83,7 +84,10 @@ fn WrittenTime.boundary(self, zone: SiteZone?) -> Boundary {
     (:day(date), none) => date.start_of_day()
     (:day(date), some(site)) => site.start_of_day(date) else fail BadPeriod.skipped
     (:local(_), none) => fail BadPeriod.no_zone
-    (:local(shown), some(site)) => site.first_showing(shown) else fail BadPeriod.skipped
+    (:local(SiteTime { shown, offset: none }), some(site)) =>
+      site.first_showing(shown) else fail BadPeriod.skipped
+    (:local(SiteTime { shown, offset: some(offset) }), some(site)) =>
+      site.showing_with(shown, offset) else fail BadPeriod.wrong_offset
   }
 
   Boundary { second: moment.seconds() }
@@ -93,14 +97,14 @@ pub WrittenTime is Shown {
   fn text(self) -> Text {
     match self {
       :day(date) => "{date}"
-      :local(shown) => zone.format("%FT%T", shown.date.at(shown.time))
+      :local(local) => "{local}"
       :utc(second) => zone.format("%FT%TZ", second.moment())
     }
   }
 }
 
 pub WrittenTime is FromText {
-  misfit = "must be a real time, written as 2027-03-01T09:00:00Z or 2027-03-01. With --zone, the Z may be left out"
+  misfit = "must be a real time, written as 2027-03-01T09:00:00Z or 2027-03-01. With --zone, the Z may be left out, or be the zone's offset, as in +01:00"
 
   fn read(text: Str) -> WrittenTime? {
     written: WrittenTime = if not text.has('T') {
@@ -108,10 +112,10 @@ pub WrittenTime is FromText {
     } else if text.ends_with("Z") {
       :utc(time.UnixSeconds.of(try time.parse(text)))
     } else {
-      :local((try zone.parse("%FT%T", text)).local_time())
+      :local(try site_zone.parse_time(text))
     }
 
-    // The parsers also take offsets, fractions and leap seconds, which a history never shows.
+    // The parsers also take fractions, leap seconds and spellings that a history never shows.
     if "{written}" == text { written } else { none }
   }
 }

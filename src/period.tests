@@ -120,7 +120,7 @@ test "in every zone, a time that's shown reads back as its own second" {
     for (change, back) in changes(tzdata.load(name) else panic("it's a zone")) {
       for from_change in [-back.abs() - 1ms, -back.abs(), -1ms, 0s, back.abs() - 1ms, back.abs()] {
         moment = change + from_change
-        shown = site.write(moment)
+        shown = "{site.time_at(moment)}"
         written = WrittenTime.read(shown) else panic("{shown} can't be read in {name}")
         expect (name, written.boundary(site).second) == (name, moment.seconds())
 
@@ -158,7 +158,27 @@ test "a local time has to be written as a history shows it" {
     "2027-06-30T23:59:60",
     "2027-03-01T09:00:00.5",
     "2027-03-01T09:00:00z",
-    "2027-03-01T09:00:00+01:00",
+    "2027-03-01T09:00:00+0100",
+    "2027-03-01T09:00:00+01",
+    "2027-03-01T09:00:00+1:00",
+    "2027-03-01T09:00:00+01:00:00",
+    "2027-03-01T09:00:00+01:00Z",
+    "2027-03-01T09:00:00.5+01:00",
+    "2027-03-01T09:00:0é+01:00",
+    "2027-03-01+01:00",
   )
   expect meant_by(bad, "Europe/Berlin") is none
+}
+
+test "an offset has to be the zone's at that moment, whether or not the time is repeated" {
+  expect meant_by("2027-03-01T09:00:00+01:00", "Europe/Berlin") == "2027-03-01T08:00:00Z"
+  expect meant_by("2027-10-31T02:00:00+02:00", "Europe/Berlin") == "2027-10-31T00:00:00Z"
+  expect meant_by("2027-10-31T02:00:00+01:00", "Europe/Berlin") == "2027-10-31T01:00:00Z"
+  expect meant_by("2027-10-31T01:30:00+00:00", "Europe/London") == "2027-10-31T01:30:00Z"
+  expect meant_by("2027-11-07T01:30:00-03:30", "America/St_Johns") == "2027-11-07T05:00:00Z"
+
+  expect meant_by("2027-03-01T09:00:00{each("+02:00", "-01:00", "+00:00")}", "Europe/Berlin")
+    is none
+  expect meant_by("2027-03-28T02:30:00{each("+01:00", "+02:00")}", "Europe/Berlin") is none
+  expect meant_by("2027-10-31T01:30:00-00:00", "Europe/London") is none
 }

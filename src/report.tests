@@ -104,7 +104,9 @@ fn real_lines(rows: [Row], period: Period, clock: SiteClock) -> List<Text> {
 // ## The model
 
 fn stamp(second: Int, clock: SiteClock) -> Text {
-  suffix = if clock.zone is none { "Z" } else { "" }
+  ahead = (clock.reading(second) - second) / 3_600
+  is_shown_twice = [-3_600, 3_600].any(gap => clock.reading(second + gap) == clock.reading(second))
+  suffix = if clock.zone is none { "Z" } else if is_shown_twice { "+0{ahead}:00" } else { "" }
   "{time.format(Moment.from_seconds(clock.reading(second)))[..19]}{suffix}"
 }
 

@@ -8,7 +8,7 @@ import ./tracker { Verdict }
 
 // Times are only good to about a second, so they're shown without a fraction.
 fn date(moment: Moment, zone: SiteZone?) -> Text {
-  if zone is some(local) { return local.write(moment) }
+  if zone is some(local) { return "{local.time_at(moment)}" }
   "{time.format(moment.round_down(1s)).cut('.').0}Z"
 }
 

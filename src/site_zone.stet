@@ -17,8 +17,58 @@ pub SiteZone is FromText {
   fn read(text: Str) -> SiteZone? { SiteZone { name: text, rules: try tzdata.load(text) } }
 }
 
-// What the site's clock showed, to the second.
-pub fn SiteZone.write(self, moment: Moment) -> Text { @rules.format("%FT%T", moment) }
+// A time by the site's clock, and perhaps how many seconds that clock is then ahead of UTC.
+pub data SiteTime { shown: LocalTime, offset: zone.OffsetSeconds? }
+
+pub SiteTime is Shown {
+  fn text(self) -> Text {
+    clock = zone.format("%FT%T", @shown.date.at(@shown.time))
+    if @offset is some(offset) { clock + write_offset(offset) } else { clock }
+  }
+}
+
+// As in +02:00. Some offsets from before 1972 have seconds too, which %:z would leave out.
+fn write_offset(offset: zone.OffsetSeconds) -> Text {
+  size = offset.abs()
+  parts = [size / 3600, size / 60 % 60, size % 60].map(it => it.zero_pad(2))
+  (if offset < 0 { "-" } else { "+" }) + parts[..if size % 60 == 0 { 2 } else { 3 }].join(":")
+}
+
+// Reads a SiteTime's text, and some other spellings of it.
+pub fn parse_time(text: Str) -> SiteTime? {
+  (clock, rest) = (text.first_bytes(19), text.trim_prefix(text.first_bytes(19)))
+  shown = (try zone.parse("%FT%T", clock)).local_time()
+  if rest.is_empty() { return SiteTime { shown, offset: none } }
+
+  size = try time.TimeOfDay.parse(try (rest.strip_prefix("+") else rest.strip_prefix("-")))
+  seconds = 3600 * size.hour + 60 * size.minute + size.second
+  SiteTime { shown, offset: if rest.starts_with("-") { -seconds } else { seconds } }
+}
+
+// What the site's clock showed, to the second. It has the offset if the clock shows that twice.
+pub fn SiteZone.time_at(self, moment: Moment) -> SiteTime {
+  second = moment.round_down(1s)
+  shown = @rules.to_local(second)
+  is_repeated = @rules.to_moment(shown) is :ambiguous(_, _)
+  SiteTime { shown, offset: if is_repeated { @rules.offset_at(second).seconds } else { none } }
+}
+
+// Two seconds are never shown as the same time. That's from the year 2 to the year 9997.
+pub proof fn a_time_stands_for_one_second(site: SiteZone, a: Moment, b: Moment) {
+  require -62_104_060_800 <= a.seconds() <= b.seconds() < 253_339_228_800
+  claim if site.time_at(a) == site.time_at(b) { a.seconds() == b.seconds() }
+}
+
+// When the clock shows this time with this offset, or none if it never does.
+pub fn SiteZone.showing_with(self, shown: LocalTime, offset: zone.OffsetSeconds) -> Moment? {
+  claim every moment: Moment {
+    (result == moment)
+      == (@rules.shows(moment, shown) and @rules.offset_at(moment).seconds == offset)
+  }
+
+  moment = shown.date.at(shown.time) - 1s * offset
+  if @rules.offset_at(moment).seconds == offset { moment } else { none }
+}
 
 pub fn SiteZone.time_of_day(self, moment: Moment) -> time.TimeOfDay { @rules.to_local(moment).time }
 
