@@ -559,6 +559,37 @@ test "bad datagrams are counted, and don't get in the way of a good one" {
   })
 }
 
+fn cold_start_with(agent: u8, value: [u8]) -> List<u8> {
+  Packet { agent: [10, 0, 0, agent], generic: 0, ticks: 100, bindings: binding(value) }.bytes()
+}
+
+test "an odd value is kept in hex, and only a broken binding loses its trap" {
+  odd: List<(List<u8>, Str)> = [
+    ([0x5f, 0x21, 1, 7], "tag5f21:07"),
+    ([0x40, 0], "tag40:"),
+    ([6, 0], "tag06:"),
+    ([0x41, 5, 1, 0, 0, 0, 0], "tag41:0100000000"),
+  ]
+  broken: List<List<u8>> = [[0x5f, 0x81], [4, 5, 0x41], [0x30, 0]]
+  with_collector(() => {
+    for agent, (value, shown) in odd {
+      send(cold_start_with(u8(agent), value))
+      expect request("history 10.0.0.{agent}").ends_with("Z  restart 1: cold start\nend\n")
+      expect request("traps 10.0.0.{agent}").ends_with(" 1.3.1={shown}\nend\n")
+    }
+
+    for agent, value in broken { send(cold_start_with(u8(4 + agent), value)) }
+
+    expect request("inverters").count("restarts") == 4
+    expect request("discarded") == """
+      2  a value has the wrong type
+      1  a value runs past the end of what contains it
+      end
+
+      """
+  })
+}
+
 test "a bad request gets an error" {
   with_collector(() => {
     expect request("reboot") == "error: unknown request\n"
