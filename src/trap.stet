@@ -97,6 +97,9 @@ fn decode_bindings(content: [u8]) -> List<Binding> {
 }
 
 fn decode_value(element: ber.Element) -> Value {
+  // What a value holds never costs us the trap.
+  claim fails == element.is_constructed()
+
   if element.is_constructed() { fail ber.Malformed.unexpected_tag }
   content = element.content
   match element.tag {

@@ -85,3 +85,33 @@ test "what's encoded is decoded again" (
   expect trap.bindings.map(it => it.value) == [:integer(value), :octets(octets)]
   expect trap.summary().bytes.all(byte => byte is ' '..='~')
 }
+
+type TagClass = u8 where it <= 3
+type TagNumber = u8 where it <= 6
+type TagDigit = u8 where it <= 127
+
+// Every type that's known has one of the short tags.
+type Tag = short(TagClass, TagNumber) | long(TagClass, List<TagDigit>, TagDigit)
+
+fn Tag.bytes(self) -> List<u8> {
+  match self {
+    :short(class, number) => [64 * class + number]
+    :long(class, digits, last) => concat([[64 * class + 31], digits.map(it => it + 128), [last]])
+  }
+}
+
+test "a trap is kept whatever a primitive value's tag and contents are" (
+  tag: Tag,
+  content: List<u8>,
+  padding: Padding,
+) {
+  value = concat([tag.bytes(), element(0, content, padding)[1..]])
+  bindings = concat([binding(value), binding([2, 1, 9])])
+  trap = decode(Packet { generic: 0, ticks: 100, bindings }.bytes())
+  expect (trap.kind, trap.ticks, trap.bindings[1].value) == (:cold_start, 100, :integer(9))
+
+  text = describe(trap.bindings[0].value)
+  if tag is :long(_, _, _) or text.starts_with("tag") {
+    expect text == "tag{codec.hex(tag.bytes())}:{codec.hex(content)}"
+  }
+}
