@@ -42,7 +42,8 @@
 - History is kept for good, for up to 10,000 inverters. After that, traps from new addresses are discarded. Each inverter's latest 1,000 traps are kept.
 - A trap is discarded if it can't be saved, with no second try after a failed write, or if 4,096 datagrams or 2 MiB are already waiting to be. The counts of discards start again with the collector.
 - The community is never saved or shown, and nothing is ever sent to an inverter.
-- A datagram with an indefinite length, a constructed value or bytes after its end is discarded. A value of an unknown type is kept in hex, and an unsigned number may lack its leading zero byte.
+- A datagram is discarded if it has a bad or indefinite length, a constructed value, a tag that doesn't end within its binding, bytes after its end, or any other fault outside the bindings' values.
+- A binding's value is kept in hex, with all of its tag's bytes, if its type is unknown or doesn't allow its contents. An unsigned number may lack its leading zero byte.
 - `inverters` and `report` put addresses in numeric order, IPv4 first.
 - A report's times have to be written just as `history` shows them, or as a date. A fraction, a leap second, 24:00 and an offset such as +0100 or -00:00 are bad options. Hours that end at midnight end with 00:00.
 - An offset that isn't whole minutes, as some were before 1972, is written with its seconds.

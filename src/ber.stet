@@ -1,4 +1,4 @@
-// Reads the part of BER (X.690) that SNMPv1 uses: one-byte tags, and definite lengths. Nothing here
+// Reads the part of BER (X.690) that SNMPv1 uses, which has definite lengths. Nothing here
 // recurses, or allocates by a length that the packet claims.
 must not panic
 
@@ -17,7 +17,10 @@ pub const null_tag: u8 = 0x05
 pub const oid_tag: u8 = 0x06
 pub const sequence_tag: u8 = 0x30
 
-pub data Element { tag: u8, content: [u8] }
+// `tag` is the first byte of its tag, which is usually the only one.
+pub data Element { tag: u8, rest_of_tag: [u8], content: [u8] }
+
+fn begins_a_long_tag(byte: u8) -> Bool { (byte & 0x1f) == 0x1f }
 
 pub fn Element.is_constructed(self) -> Bool { (@tag & 0x20) != 0 }
 
@@ -26,26 +29,45 @@ pub type Reader { pub readonly rest: [u8] }
 
 pub fn Reader.new(bytes: [u8]) -> Reader { Reader { rest: bytes } }
 
+// Refuses a tag of several bytes, since no type of SNMPv1's has one.
 pub fn Reader.next(edit self) -> Element fails Malformed {
+  claim if succeeds {
+    @rest.size + result.content.size + 2 <= old @rest.size
+      and (old @rest).ends_with(result.content + @rest)
+  }
+
+  if @rest is [tag, _, ..] and begins_a_long_tag(tag) { fail :unexpected_tag }
+  @next_with_any_tag()
+}
+
+pub fn Reader.next_with_any_tag(edit self) -> Element fails Malformed {
   // An element's content lies within the input, after its header, and reading goes on just past it.
   claim if succeeds {
     @rest.size + result.content.size + 2 <= old @rest.size
       and (old @rest).ends_with(result.content + @rest)
   }
 
-  [tag, first, ..] = @rest else fail :truncated
-  if (tag & 0x1f) == 0x1f { fail :unexpected_tag }  // This begins a tag of several bytes.
+  [tag, _, ..] = @rest else fail :truncated
+  rest_of_tag = if begins_a_long_tag(tag) { long_tag(@rest[1..]) } else { @rest[..0] }
+  after_tag = @rest[1 + rest_of_tag.size..]
+  first = after_tag.first() else fail :truncated
   if first == 0x80 or first == 0xff { fail :indefinite_length }
 
   // In the long form, the first byte says how many more the length takes.
-  header_size = if first < 0x80 { 2 } else { 2 + Int(first) - 0x80 }
-  if header_size > @rest.size { fail :truncated }
-  body = @rest[header_size..]
-  length = if first < 0x80 { Int(first) } else { long_length(@rest[2..header_size], body.size) }
+  length_size = if first < 0x80 { 1 } else { 1 + Int(first) - 0x80 }
+  if length_size > after_tag.size { fail :truncated }
+  body = after_tag[length_size..]
+  length = if first < 0x80 { Int(first) } else { long_length(after_tag[1..length_size], body.size) }
   if length > body.size { fail :truncated }
 
   @rest = body[length..]
-  Element { tag, content: body[..length] }
+  Element { tag, rest_of_tag, content: body[..length] }
+}
+
+// After its first byte, a long tag has the top bit set on all of its bytes but the last.
+fn long_tag(bytes: [u8]) -> [u8] fails Malformed {
+  last = bytes.find_where(byte => byte < 0x80) else fail :unexpected_tag
+  bytes[..last + 1]
 }
 
 // A length may have leading zeros, and up to 126 bytes. Giving up as soon as it's more than what's

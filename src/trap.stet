@@ -36,7 +36,7 @@ pub type Value =
   | gauge(u32)
   | time_ticks(u32)
   | opaque(List<u8>)
-  | unknown(tag: u8, content: List<u8>)  // A value of another type doesn't cost us the whole trap.
+  | unknown(tag: List<u8>, content: List<u8>)  // of another type, or not what its type allows
 
 pub data Binding { name: List<u32>, value: Value }
 
@@ -88,7 +88,7 @@ fn decode_bindings(content: [u8]) -> List<Binding> {
   while not list.rest.is_empty() {
     var pair = Reader(list.next_of(ber.sequence_tag))
     name = ber.oid(pair.next_of(ber.oid_tag))
-    value = decode_value(pair.next())
+    value = decode_value(pair.next_with_any_tag())
     pair.finish()
     bindings.push(Binding { name, value })
   }
@@ -101,8 +101,13 @@ fn decode_value(element: ber.Element) -> Value {
   claim fails == element.is_constructed()
 
   if element.is_constructed() { fail ber.Malformed.unexpected_tag }
-  content = element.content
-  match element.tag {
+  known = known_value(element.tag, element.content) catch _ { none }
+  known else :unknown(concat([[element.tag], element.rest_of_tag]), element.content)
+}
+
+// Fails if the type doesn't allow these contents.
+fn known_value(tag: u8, content: [u8]) -> Value? {
+  match tag {
     ber.integer_tag => :integer(ber.integer(content))
     ber.octets_tag => :octets(content)
     ber.null_tag => if content.is_empty() { :null } else { fail NotATrap.bad_value }
@@ -112,7 +117,7 @@ fn decode_value(element: ber.Element) -> Value {
     trap.gauge_tag => :gauge(ber.unsigned(content))
     trap.time_ticks_tag => :time_ticks(ber.unsigned(content))
     trap.opaque_tag => :opaque(content)
-    else => :unknown(element.tag, content)
+    else => none
   }
 }
 
@@ -154,7 +159,7 @@ fn describe(value: Value) -> Text {
     :gauge(number) => "gauge:{number}"
     :time_ticks(number) => "ticks:{number}"
     :opaque(bytes) => "opaque:{codec.hex(bytes)}"
-    :unknown(tag, content) => "tag{codec.hex([tag])}:{codec.hex(content)}"
+    :unknown(tag, content) => "tag{codec.hex(tag)}:{codec.hex(content)}"
   }
 }
 

@@ -43,10 +43,29 @@ test "each type of value is decoded and shown" {
   expect shown([0x46, 1, 5]) == "tag46:05"
 }
 
+test "a value that its type doesn't allow is shown as an unknown one" {
+  expect shown([5, 1, 0]) == "tag05:00"
+  expect shown([0x40, 5, 10, 0, 0, 1, 0]) == "tag40:0a00000100"
+  expect shown([2, 0]) == "tag02:"
+  expect shown([2, 9, 1, 0, 0, 0, 0, 0, 0, 0, 0]) == "tag02:010000000000000000"
+  expect shown([6, 2, 0x2b, 0x81]) == "tag06:2b81"
+  expect shown([0x42, 0]) == "tag42:"
+  expect shown([0x43, 5, 1, 0, 0, 0, 0]) == "tag43:0100000000"
+}
+
+test "a long tag is only taken for a binding's value" {
+  expect shown([0x9f, 0x81, 0x02, 1, 7]) == "tag9f8102:07"
+  expect decode(Packet { pdu_tag: 0xbf }.bytes()) fails ber.Malformed.unexpected_tag
+  bindings = element(0x30, [0x1f, 6, 1, 0x2b, 5, 0])
+  expect decode(Packet { bindings }.bytes()) fails ber.Malformed.unexpected_tag
+}
+
 test "a bad value is refused" {
-  expect shown([5, 1, 0]) fails NotATrap.bad_value
-  expect shown([0x40, 5, 10, 0, 0, 1, 0]) fails NotATrap.bad_value
   expect shown([0x30, 0]) fails ber.Malformed.unexpected_tag
+  expect shown([0x7f, 0x21, 0]) fails ber.Malformed.unexpected_tag
+  expect shown([0x5f, 0x21]) fails ber.Malformed.truncated
+  expect shown([0x5f, 0x21, 2, 7]) fails ber.Malformed.truncated
+  expect shown([0x5f, 0x21, 0x80, 0, 0]) fails ber.Malformed.indefinite_length
   expect shown([5, 0, 5, 0]) fails ber.Malformed.trailing_bytes
   expect shown([]) fails ber.Malformed.truncated
 }
@@ -54,6 +73,9 @@ test "a bad value is refused" {
 test "a value can't reach into the binding after it" {
   bindings = concat([binding([4, 3, 'a']), binding([5, 0])])
   expect decode(Packet { bindings }.bytes()) fails ber.Malformed.truncated
+
+  open_tag = concat([binding([0x5f, 0x81]), binding([5, 0])])
+  expect decode(Packet { bindings: open_tag }.bytes()) fails ber.Malformed.unexpected_tag
 }
 
 test "what isn't an SNMPv1 trap is refused" {
