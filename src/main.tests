@@ -436,6 +436,32 @@ test "a start isn't counted again when the collector takes up a date that was co
   })
 }
 
+test "a duplicate isn't counted, however far the date was set forward before it" {
+  (change, is_crash) = (each(59m, 1h, 365 * 24h), each(false, true))
+  with_collector(() => {
+    began = checkpoint().since
+    move_clock(change)
+    for (seconds, trap) in [
+      (1, cold_start(100)),
+      (11, cold_start(100)),
+      (111, status(11_100)),
+      (211, status(21_100)),
+    ] {
+      wait(1s * seconds - 1ms * (checkpoint().since - began))
+      send(trap)
+      if seconds == 1 {
+        wait(3s)
+        if is_crash { kill() } else { send_sigterm() }
+        start([])
+      }
+    }
+
+    expect request("history 10.0.0.7") == "2027-03-01T09:00:00Z  restart 1: cold start\nend\n"
+    expect request("traps 10.0.0.7").lines().first_items(4).map(line => line[40..52].trim())
+      == ["first", "doubtful", "in order", "in order"]
+  })
+}
+
 type Ending = keeps_running | is_stopped | crashes
 type News = nothing | report | announced_restart | silent_restart
 type Minutes = Int where 0 <= it <= 600
