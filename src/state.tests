@@ -109,6 +109,62 @@ test "after catching up, a doubt is still confirmed and a false restart still wi
     == [:already_running, :restart(none), :already_running, :withdrawn]
 }
 
+// Few values, so that traps repeat and fit each other. A correction comes before the trap.
+data Moves { pause: Pause, correction: Correction?, timestamp: Timestamp, start: Start? }
+
+table Pause | length: Duration {
+  second    | 1s
+  brief     | 10s
+  minute    | 1m
+  hour      | 59m
+}
+
+table Correction | size: Duration {
+  minute         | 1m
+  hour           | 1h
+  year           | 365 * 24h
+}
+
+table Timestamp | ticks: u32 {
+  zero          | 0
+  one           | 100
+  eleven        | 1_100
+  minute        | 6_100
+  day           | 8_640_000
+}
+
+test "correcting the date makes no difference to what any trap is taken for" (moves: List<Moves>) {
+  var steady = State {}, corrected = State {}
+  var now = Moment.from_seconds(1_800_000_000), gained = 0s
+  for Moves { pause, correction, timestamp, start } in moves {
+    if correction is some(it) {
+      gained += it.size
+      corrected.set_clock_lag(it.size)
+      corrected.catch_up(now + gained)
+    }
+
+    now += pause.length
+    summary = start?.name else "status"
+    trap = Arrival { inverter: "a", at: now, ticks: timestamp.ticks, start, summary }
+    expect steady.record(trap) and corrected.record(Arrival { ..trap, at: now + gained })
+  }
+
+  expect corrected.traps.all().values().map(it => it.verdict)
+    == steady.traps.all().values().map(it => it.verdict)
+  expect corrected.history.all().values().map(it => it.event)
+    == steady.history.all().values().map(it => it.event)
+}
+
+test "catching up doesn't make a doubt seem to have lasted" {
+  var state = State {}
+  expect state.record(arrival("a", 3_600))
+  expect state.record(Arrival { ..arrival("a", 3_601), ticks: 30_000 })
+  state.set_clock_lag(1m)
+  state.catch_up(Moment.from_seconds(3_665))
+  expect state.record(Arrival { ..arrival("a", 3_671), ticks: 31_000 })
+  expect state.inverters.get("a")?.restarts == 0
+}
+
 test "catching up stops at the date, if that has since been set back" {
   var state = State {}
   expect state.record(arrival("a", 60))
