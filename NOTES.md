@@ -30,7 +30,7 @@
 - The start before an inverter's first trap only counts as a restart if it's announced. Its time supposes that the counter hadn't yet rolled over.
 - A start trap only announces its run if its timestamp is 10 minutes or less, or it's a cold start and the first that's heard of that run. A warm start with a greater timestamp always leaves a doubt.
 - For 30 s after a restart, a start trap that could be from the run before isn't taken for its announcement.
-- A trap is a copy if one with the same timestamp and contents came from that inverter in the last hour. One that matches an older kept trap isn't a copy, but doesn't bear out a restart either.
+- A trap is a copy if one with the same timestamp and contents came from that inverter in the last hour. That goes by the time that really passed, however far the date was set forward while the collector ran. One that matches an older kept trap isn't a copy, but doesn't bear out a restart either.
 - A late trap whose original never came can't be told from a copy, so its restart is withdrawn in the same way.
 - A restart that an earlier build took as borne out still is, as is any from before rule 7. But one trap can withdraw it until three more have borne it out.
 - A timestamp is stuck if the last trap to arrive from that inverter had 0, even if that was a duplicate or late. The doubt has the time of the trap that raised it, and stays if the timestamp later moves.

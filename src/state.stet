@@ -36,7 +36,14 @@ inline fn Inverter.tally(edit self, event: Event, change: Int) {
   }
 }
 
-pub data StoredTrap { arrived: Moment, ticks: u32, summary: Text, verdict: Verdict }
+// `gained` is what the state's was when it arrived.
+pub data StoredTrap {
+  arrived: Moment,
+  ticks: u32,
+  summary: Text,
+  verdict: Verdict,
+  gained: Duration = 0s,
+}
 
 // An inverter's address, and a number that counts from 0.
 pub type RowKey = (Text, Int)
@@ -58,6 +65,7 @@ pub type State {
   pub readonly history: store.Table<RowKey, Entry, store.OnDisk> = store.Table(),
   pub readonly traps: store.Table<RowKey, StoredTrap, store.OnDisk, TrapIndexes> = store.Table(),
   pub readonly clock_lag: Duration = 0s,  // how far arrival times are behind the machine's clock
+  pub readonly gained: Duration = 0s,     // how far they've ever been moved forward, to catch up
 }
 
 pub State is store.Tables
@@ -97,6 +105,7 @@ pub fn State.catch_up(edit self, date: Moment) {
 
   gain = (date - (@last_arrival() else date)).clamp(0s, max(@clock_lag, 0s))
   @clock_lag = 0s
+  @gained += gain
   for address in @inverters.all().keys() {
     was = @inverters.get(address) else panic("its key is in the table")
     moved = Inverter { ..was, tracker: was.tracker.later_by(gain), heard: was.heard + gain }
@@ -131,7 +140,7 @@ pub inline fn State.record(edit self, arrival: Arrival, quotas: Quotas = Quotas 
   var inverter = observed
   write(edit @history, address, edit inverter, outcome)
 
-  trap = StoredTrap { arrived: at, ticks, summary, verdict: outcome.verdict }
+  trap = StoredTrap { arrived: at, ticks, summary, verdict: outcome.verdict, gained: @gained }
   @traps.insert((address, inverter.traps), trap)
   if inverter.traps >= quotas.traps_per_inverter {
     @traps.remove((address, inverter.traps - quotas.traps_per_inverter))
@@ -162,7 +171,7 @@ fn State.sighting_of(self, arrival: Arrival) -> Sighting {
   Arrival { inverter: address, at, ticks, start, summary } = arrival
   key = (address, digest(ticks, summary))
   latest = @traps.all_with_key(it => it.contents, key).reversed().limit(1).values()
-  is_copy = latest.any(trap => at - trap.arrived <= copy_window)
+  is_copy = latest.any(trap => at - trap.arrived - (@gained - trap.gained) <= copy_window)
   is_old_copy = not is_copy and not latest.is_empty()
   is_stuck = start is none and ticks == 0 and @last_ticks(address) == 0
   Sighting { arrived: at, ticks, start, is_copy, is_old_copy, is_stuck }

@@ -44,7 +44,8 @@ pub data Rival {
   run: Run,
   doubt: Doubt,
   since: Moment,
-  replaced: Unsettled?,  // the first doubt, if other rivals came before this one
+  replaced: Unsettled?,   // the first doubt, if other rivals came before this one
+  gained: Duration = 0s,  // how far the clock has been moved forward after `since`
 }
 
 pub data Unsettled { since: Moment, doubt: Doubt }
@@ -144,10 +145,14 @@ pub fn Tracker.later_by(self, gain: Duration) -> Tracker {
   Tracker {
     ..self,
     run: @run.later_by(gain),
-    rival: @rival.map(rival => Rival { ..rival, run: rival.run.later_by(gain) }),
+    rival: @rival.map(rival => rival.later_by(gain)),
     earlier: @earlier.map(run => run.later_by(gain)),
     withdrawn: @withdrawn.map(run => run.later_by(gain)),
   }
+}
+
+fn Rival.later_by(self, gain: Duration) -> Rival {
+  Rival { ..self, run: @run.later_by(gain), gained: @gained + gain }
 }
 
 fn Run.later_by(self, gain: Duration) -> Run {
@@ -287,7 +292,8 @@ fn Tracker.judge_by_rival(self, trap: Sighting) -> Verdict? {
 
   // Traps that were held up together agree with each other too. So a rival has to keep running for
   // longer than a delay can last.
-  has_lasted = trap.arrived - rival.since > max_delay and rival.run.counter.advance(trap) > 0s
+  age = trap.arrived - rival.since - rival.gained
+  has_lasted = age > max_delay and rival.run.counter.advance(trap) > 0s
   if not has_lasted { return :doubtful(rival.doubt) }
   if rival.doubt is :off_pace { return :confirms_jump }
 
