@@ -106,6 +106,14 @@ def check_largest_traps():
     lines = ask("traps", "10.0.0.4")
     assert len(lines) == 40 and all(line.count(".127") == count - 1 for line in lines)
 
+    def with_tag(size):
+        value = b"\x5f" + b"\xff" * (size - 2) + b"\x01\x00"
+        return trap("10.0.0.4", 6, 0, element(0x30, element(6, b"\x2b") + value))
+
+    size = MAX_DATAGRAM - (len(with_tag(1000)) - 1000)
+    send_all([with_tag(size)], 1)
+    assert ask("traps", "10.0.0.4")[-1].endswith("=tag5f" + "ff" * (size - 2) + "01:")
+
 
 def check_garbage():
     rng = random.Random(1157)
