@@ -35,7 +35,7 @@ pub data Run {
   follows_a_missed_run: Bool = false,  // The history has a doubt that says so.
   has_stuck: Bool = false,  // The history has a doubt that says so.
   may_be_stale: Bool = false,  // It hasn't been borne out, so it may rest only on stale traps.
-  backers: u8 = 0,  // the new traps that speak for it, up to backers_needed
+  backers: u8 = 0,  // how many new traps speak for it, up to backers_needed
 }
 
 // The run that a doubtful trap would be from, if it's taken at its word. Later traps show whether
@@ -55,7 +55,8 @@ pub type Tracker {
   pub readonly latest: Moment,  // the time of the newest entry in the history
   pub readonly rival: Rival? = none,
   pub readonly earlier: List<Run> = [],  // the runs that may turn out to be going on, latest first
-  pub readonly withdrawn: Run? = none,   // the latest run that this one's newest trap withdrew
+  // the run that was current until the newest trap withdrew it
+  pub readonly withdrawn: Run? = none,
 }
 
 pub Tracker is store.Row {
@@ -461,6 +462,7 @@ pub fn Tracker.observe(edit self, trap: Sighting) -> Outcome {
   outcome
 }
 
+// Takes a backer from a run that's borne out, so that the next such trap can withdraw it.
 fn Tracker.weigh_against_run(edit self, trap: Sighting) {
   if @run.backers == backers_needed and not @earlier.is_empty() and @is_contradicted(0, trap) {
     @run.backers -= 1
