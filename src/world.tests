@@ -464,7 +464,7 @@ test "however late one trap is, the restarts that came after it was sent end up 
   expect restart_times(state) == starts
 
   // Until the last restart is borne out, a trap of the first run's can look just like the second
-  // run going on. NOTES.md has the question.
+  // run going on. README.md gives that limit.
   if run == 2 or backers.size >= 3 {
     expect not shown(state).any(it => it.event is :withdrawn and starts.has(it.at))
   }
