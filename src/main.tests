@@ -1,5 +1,4 @@
 // These tests run the real main on a simulated network, disk and clock.
-import addr
 import sim
 import tasks
 import time
@@ -7,7 +6,7 @@ import server/scenarios {
   checkpoint, close, kill, move_clock, power_loss, run_command, send_sigterm, set_disk_fault, start,
   udp_connect_to, wait, write_bytes,
 }
-import ./packets { Packet, binding, element }
+import ./packets { Packet, cold_start, element, link_up, status, warm_start }
 
 with scenarios
 
@@ -17,22 +16,83 @@ fn with_collector(scene: fn()) {
 }
 
 // Takes 100 ms, and checks that the collector doesn't reply.
-fn send(datagram: [u8], from: Str = "network") {
+fn send_bytes(datagram: [u8], from: Str = "network") {
   udp_connect_to(from, 1162)
   expect write_bytes(from, datagram, 100ms).bytes().is_empty()
 }
 
+fn send(packet: Packet) { send_bytes(packet.bytes()) }
+
+// Asks the review port directly.
 fn request(line: Str) -> Text {
   reply = write_bytes("technician", "{line}\n", 5s).bytes().utf8_lossy()
   close("technician")
   reply
 }
 
+// Runs a command, and leaves off the last newline of what it prints.
+fn printed(command: Str) -> Text {
+  run = run_command("{command} --port 8090")
+  expect run.exit_code == 0 and run.stderr == ""
+  run.stdout.strip_suffix("\n") else panic("it prints a line")
+}
+
+fn report(options: Str) -> Text { printed("report {options}") }
+
+// ## Traps that arrive at given times
+
+// A trap, and the machine's date when it arrives.
+data Sent { at: Moment, packet: Packet }
+
+// Sends each trap just after its time, whatever order they're given in.
+fn play(traps: [Sent]) {
+  for trap in traps.sorted_by(it => it.at) {
+    wait(max(trap.at + 200ms - Clock.now(), 0s), jumps: 2)
+    send(trap.packet)
+  }
+}
+
+// A time of day is on 2027-03-01.
+fn moment(text: Str) -> Moment {
+  time.parse(if text.has('T') { "{text}" } else { "2027-03-01T{text}Z" }) else panic("it's a time")
+}
+
+// The trap arrives this long after 09:00, when a scene begins.
+fn at(elapsed: Duration, packet: Packet) -> Sent {
+  Sent { at: moment("09:00:00") + elapsed, packet }
+}
+
+fn at_each(times: [Duration], packet: Packet) -> List<Sent> { times.map(it => at(it, packet)) }
+
+fn sent(address: Str, arrival: Str, packet: Packet) -> Sent {
+  Sent { at: moment(arrival), packet: packet.from(address) }
+}
+
+// Each is shown by one coldStart, which arrives a second after it. They all have the same bytes.
+fn restarts(address: Str, times: [Str]) -> List<Sent> {
+  times.map(it => Sent { at: moment(it) + 1s, packet: cold_start(1s).from(address) })
+}
+
+// A new collector, which began on 2027-02-27 and has had these traps.
+fn with_site(traps: [Sent], scene: fn()) { with_site_since("2027-02-27T09:00:00Z", traps, scene) }
+
+fn with_site_since(began: Str, traps: [Sent], scene: fn()) {
+  with_collector(() => {
+    send_sigterm()
+    move_clock(moment(began) - moment("09:00:00"))
+    start([])
+    play(traps)
+    scene()
+  })
+}
+
+// ## Collecting
+
 test "traps are kept under their agent's address, or else their sender's" {
   with_collector(() => {
-    send(Packet { agent: [10, 0, 0, 10], generic: 3, ticks: 250 }.bytes())
-    send(Packet { agent: [0, 0, 0, 0] }.bytes())
-    send(Packet { specific: 17, ticks: 360_000, bindings: binding(element(4, "hot")) }.bytes())
+    send(link_up(2500ms).from("10.0.0.10"))
+    send(status(0s).from("0.0.0.0"))
+    send(Packet { ..status(1h), specific: 17 }.with_value(element(4, "hot")))
     expect request("inverters") == """
       10.0.0.7         up since 2027-03-01T08:00:00Z  last heard 2027-03-01T09:00:00Z  restarts 0  doubts 0  traps 1
       10.0.0.10        up since 2027-03-01T08:59:57Z  last heard 2027-03-01T09:00:00Z  restarts 0  doubts 0  traps 1
@@ -52,32 +112,29 @@ test "traps are kept under their agent's address, or else their sender's" {
 
 test "inverters are listed in the numeric order of their addresses" {
   with_collector(() => {
-    agents: List<List<u8>> = [[10, 0, 1, 1], [10, 0, 0, 10], [9, 100, 100, 100], [10, 0, 0, 2]]
-    for agent in agents { send(Packet { agent }.bytes()) }
+    for agent in ["10.0.1.1", "10.0.0.10", "9.100.100.100", "10.0.0.2"] {
+      send(status(0s).from(agent))
+    }
 
     expect request("inverters").lines().map(line => line.cut(' ').0)
       == ["9.100.100.100", "10.0.0.2", "10.0.0.10", "10.0.1.1", "end"]
   })
 }
 
-fn cold_start(ticks: Int) -> List<u8> { Packet { generic: 0, ticks }.bytes() }
-
-fn status(ticks: Int) -> List<u8> { Packet { ticks }.bytes() }
-
 test "each restart is in the history once, though the collector crashed in between" {
   with_collector(() => {
-    send(status(360_000))
+    send(status(1h))
     wait(5m)
-    send(cold_start(0))
+    send(cold_start(0s))
     kill()
     start([])
-    send(cold_start(0))    // a duplicate
-    send(status(389_000))  // a late one, from before the restart
+    send(cold_start(0s))  // a duplicate
+    send(status(3890s))   // a late one, from before the restart
     wait(5m)
-    send(status(6_000))  // The announcement of this restart is lost.
+    send(status(1m))  // The announcement of this restart is lost.
     wait(5m)
-    send(status(300))
-    send(Packet { generic: 1, ticks: 100 }.bytes())  // This one's announcement is overtaken by 2 s.
+    send(status(3s))
+    send(warm_start(1s))  // This one's announcement is overtaken by 2 s.
     expect request("history 10.0.0.7") == """
       2027-03-01T08:00:00Z  started, before its first trap (not counted)
       2027-03-01T09:05:00Z  restart 1: cold start
@@ -95,9 +152,9 @@ test "each restart is in the history once, though the collector crashed in betwe
 
 test "a doubt is shown until a later trap settles it" {
   with_collector(() => {
-    send(cold_start(0))
+    send(cold_start(0s))
     wait(10s)
-    send(cold_start(0))
+    send(cold_start(0s))
     expect request("inverters").contains("restarts 1  doubts 1")
     expect request("history 10.0.0.7") == """
       2027-03-01T09:00:00Z  restart 1: cold start
@@ -107,7 +164,7 @@ test "a doubt is shown until a later trap settles it" {
       """
 
     wait(50s)
-    send(status(6_000))
+    send(status(1m))
     expect request("inverters").contains("restarts 1  doubts 0")
     expect request("history 10.0.0.7") == "2027-03-01T09:00:00Z  restart 1: cold start\nend\n"
   })
@@ -115,12 +172,12 @@ test "a doubt is shown until a later trap settles it" {
 
 test "a doubt becomes a restart if no delay explains it, and otherwise stays" {
   with_collector(() => {
-    send(cold_start(0))
+    send(cold_start(0s))
     wait(10s)
-    send(cold_start(0))
+    send(cold_start(0s))
     wait(10m)
-    send(status(60_000))
-    send(status(30_000))
+    send(status(10m))
+    send(status(5m))
     expect request("inverters").contains("restarts 1  doubts 2")
 
     // The second doubt is still open, and a power failure doesn't lose it.
@@ -130,7 +187,7 @@ test "a doubt becomes a restart if no delay explains it, and otherwise stays" {
     expect request("history 10.0.0.7") == shown
 
     wait(1m)
-    send(status(36_000))
+    send(status(6m))
     expect request("inverters").contains("restarts 2  doubts 1")
     expect request("history 10.0.0.7") == """
       2027-03-01T09:00:00Z  restart 1: cold start
@@ -144,36 +201,27 @@ test "a doubt becomes a restart if no delay explains it, and otherwise stays" {
 
 test "a replayed announcement stops counting at the next real trap" {
   with_collector(() => {
-    send(cold_start(0))
+    send(cold_start(0s))
     wait(5m)
-    send(cold_start(0))
+    send(cold_start(0s))
     expect request("inverters").contains("restarts 2")
 
     wait(5m)
-    send(status(60_000))
+    send(status(10m))
     expect request("inverters").contains("up since 2027-03-01T09:00:00Z")
     expect request("inverters").contains("restarts 1  doubts 0")
     expect request("history 10.0.0.7").contains("2027-03-01T09:05:00Z  a stale trap looked like")
   })
 }
 
-// Sends a trap this many seconds after 09:00, with a timestamp in seconds.
-fn send_at(seconds: Int, timestamp: Int, packet: fn(Int) -> List<u8>) {
-  wait(Moment.from_seconds(1_803_891_600 + seconds) + 200ms - Clock.now(), jumps: 2)
-  send(packet(100 * timestamp))
-}
-
-fn link_up(ticks: Int) -> List<u8> { Packet { generic: 3, ticks }.bytes() }
-
 const withdrawn = "a stale trap looked like a restart, but the old timestamp ran on (not counted)"
 
 test "copies of a start trap count until the timestamp shows that it ran through them" {
   with_collector(() => {
-    for seconds in [1, 36, 71] { send_at(seconds, 1, cold_start) }
-
+    play(at_each([1s, 36s, 71s], cold_start(1s)))
     expect request("inverters").contains("restarts 3  doubts 0")
-    for seconds in [120, 180] {
-      send_at(seconds, seconds, status)
+    for elapsed in [120s, 180s] {
+      play([at(elapsed, status(elapsed))])
       expect request("history 10.0.0.7") == """
         2027-03-01T09:00:00Z  restart 1: cold start
         2027-03-01T09:00:35Z  {withdrawn}
@@ -189,10 +237,8 @@ test "copies of a start trap count until the timestamp shows that it ran through
 
 test "a real boot loop stays counted, though its start traps are the same" {
   with_collector(() => {
-    for seconds in [1, 36, 71] { send_at(seconds, 1, cold_start) }
-
-    send_at(120, 50, status)
-    send_at(180, 110, status)
+    play(at_each([1s, 36s, 71s], cold_start(1s)))
+    play([at(120s, status(50s)), at(180s, status(110s))])
     expect request("history 10.0.0.7") == """
       2027-03-01T09:00:00Z  restart 1: cold start
       2027-03-01T09:00:35Z  restart 2: cold start
@@ -205,10 +251,8 @@ test "a real boot loop stays counted, though its start traps are the same" {
 
 test "the run that kept going needn't be the first, and later restarts are numbered on from it" {
   with_collector(() => {
-    for seconds in [1, 101, 201, 301] { send_at(seconds, 1, cold_start) }
-
-    send_at(400, 300, status)
-    send_at(602, 2, cold_start)
+    play(at_each([1s, 101s, 201s, 301s], cold_start(1s)))
+    play([at(400s, status(300s)), at(602s, cold_start(2s))])
     expect request("history 10.0.0.7") == """
       2027-03-01T09:00:00Z  restart 1: cold start
       2027-03-01T09:01:40Z  restart 2: cold start
@@ -224,13 +268,12 @@ test "the run that kept going needn't be the first, and later restarts are numbe
 test "copies of an ordinary trap are withdrawn too, after a crash or a stop" {
   is_crash = each(true, false)
   with_collector(() => {
-    send_at(1, 1, cold_start)
-    for seconds in [2, 62, 122] { send_at(seconds, 2, link_up) }
-
+    play([at(1s, cold_start(1s))])
+    play(at_each([2s, 62s, 122s], link_up(2s)))
     wait(28s)
     if is_crash { kill() } else { send_sigterm() }
     start([])
-    send_at(200, 200, status)
+    play([at(200s, status(200s))])
     expect request("history 10.0.0.7") == """
       2027-03-01T09:00:00Z  restart 1: cold start
       2027-03-01T09:01:00Z  {withdrawn}
@@ -243,9 +286,9 @@ test "copies of an ordinary trap are withdrawn too, after a crash or a stop" {
 
 test "ten copies in a row are all withdrawn" {
   with_collector(() => {
-    for minutes in 0..=10 { send_at(60 * minutes + 1, 1, cold_start) }
+    for minutes in 0..=10 { play([at(1m * minutes + 1s, cold_start(1s))]) }
 
-    send_at(900, 900, status)
+    play([at(900s, status(900s))])
     var expected = "2027-03-01T09:00:00Z  restart 1: cold start\n"
     for minutes in 1..=10 {
       expected.add("2027-03-01T09:{minutes.zero_pad(2)}:00Z  {withdrawn}\n")
@@ -256,20 +299,21 @@ test "ten copies in a row are all withdrawn" {
   })
 }
 
-// Each is an ordinary trap's arrival and timestamp, in seconds.
-fn send_statuses(traps: [(Int, Int)]) {
-  for (seconds, timestamp) in traps { send_at(seconds, timestamp, status) }
-}
-
 test "a gateway's repeat of a lost trap doesn't keep the copies before it counted" {
   has_every_repeat = each(false, true)
   with_collector(() => {
-    for seconds in [1, 36, 71] { send_at(seconds, 1, cold_start) }
-
+    play(at_each([1s, 36s, 71s], cold_start(1s)))
     if has_every_repeat {
-      send_statuses([(135, 100), (170, 100), (200, 200), (235, 200), (270, 200), (300, 300)])
+      play([
+        at(135s, status(100s)),
+        at(170s, status(100s)),
+        at(200s, status(200s)),
+        at(235s, status(200s)),
+        at(270s, status(200s)),
+        at(300s, status(300s)),
+      ])
     } else {
-      send_statuses([(135, 100), (200, 200), (300, 300)])
+      play([at(135s, status(100s)), at(200s, status(200s)), at(300s, status(300s))])
     }
 
     expect request("history 10.0.0.7") == """
@@ -287,14 +331,12 @@ test "a gateway's repeat of a lost trap doesn't keep the copies before it counte
 test "late traps between two copies don't keep them counted, and a real boot loop still is" {
   (has_second, is_real) = (each(false, true), each(false, true))
   with_collector(() => {
-    for seconds in [1, 61] { send_at(seconds, 1, cold_start) }
-
-    send_at(100, 40, status)
-    if has_second { send_at(110, 50, status) }
-    send_at(121, 1, cold_start)
-    for seconds in [200, 300] {
-      send_at(seconds, if is_real { seconds - 120 } else { seconds }, status)
-    }
+    play(at_each([1s, 61s], cold_start(1s)))
+    play([at(100s, status(40s))])
+    if has_second { play([at(110s, status(50s))]) }
+    play([at(121s, cold_start(1s))])
+    began = if is_real { 120s } else { 0s }
+    play([at(200s, status(200s - began)), at(300s, status(300s - began))])
 
     expect request("history 10.0.0.7") == """
       2027-03-01T09:00:00Z  restart 1: cold start
@@ -308,12 +350,15 @@ test "late traps between two copies don't keep them counted, and a real boot loo
 
 test "a stray trap doesn't withdraw a restart that many traps bore out, or the one after it" {
   with_collector(() => {
-    for seconds in [1, 101] { send_at(seconds, 1, cold_start) }
+    play(at_each([1s, 101s], cold_start(1s)))
+    for step in 2..=21 { play([at(100s * step, status(100s * (step - 1)))]) }
 
-    for seconds in 200..=2100 by 100 { send_at(seconds, seconds - 100, status) }
-
-    send_at(2201, 1, cold_start)
-    send_statuses([(2300, 2300), (2400, 200), (2500, 300)])
+    play([
+      at(2201s, cold_start(1s)),
+      at(2300s, status(2300s)),
+      at(2400s, status(200s)),
+      at(2500s, status(300s)),
+    ])
     expect request("history 10.0.0.7") == """
       2027-03-01T09:00:00Z  restart 1: cold start
       2027-03-01T09:01:40Z  restart 2: cold start
@@ -327,10 +372,10 @@ test "a stray trap doesn't withdraw a restart that many traps bore out, or the o
 test "a trap from before a restart doesn't withdraw it, though later ones may" {
   is_real = each(true, false)
   with_collector(() => {
-    for seconds in [6, 101] { send_at(seconds, 1, cold_start) }
-
-    send_at(132, 98, status)
-    send_statuses(if is_real { [(220, 120), (260, 160)] } else { [(220, 215), (260, 255)] })
+    play(at_each([6s, 101s], cold_start(1s)))
+    play([at(132s, status(98s))])
+    began = if is_real { 100s } else { 5s }
+    play([at(220s, status(220s - began)), at(260s, status(260s - began))])
     expect request("history 10.0.0.7") == """
       2027-03-01T09:00:05Z  restart 1: cold start
       2027-03-01T09:01:40Z  {if is_real { "restart 2: cold start" } else { withdrawn }}
@@ -346,11 +391,11 @@ const stuck = "doubtful: its timestamp is stuck at 0, so a restart can't be seen
 
 test "a timestamp that's stuck at 0 leaves one doubt, even across a crash" {
   with_collector(() => {
-    send_at(0, 0, cold_start)
-    for seconds in [60, 120, 180] {
+    play([at(0s, cold_start(0s))])
+    for elapsed in [60s, 120s, 180s] {
       kill()
       start([])
-      send_at(seconds, 0, status)
+      play([at(elapsed, status(0s))])
     }
 
     expect request("inverters").contains("up since 2027-03-01T09:00:00Z")
@@ -360,10 +405,9 @@ test "a timestamp that's stuck at 0 leaves one doubt, even across a crash" {
 
 test "start traps still count when the timestamp is stuck" {
   with_collector(() => {
-    send_at(0, 0, cold_start)
-    for seconds in [900, 1800, 2700] { send_at(seconds, 0, status) }
-
-    send_at(3600, 0, cold_start)
+    play([at(0s, cold_start(0s))])
+    play(at_each([900s, 1800s, 2700s], status(0s)))
+    play([at(3600s, cold_start(0s))])
     expect request("history 10.0.0.7") == """
       2027-03-01T09:00:00Z  restart 1: cold start
       2027-03-01T09:15:00Z  {stuck}
@@ -376,12 +420,10 @@ test "start traps still count when the timestamp is stuck" {
 
 test "a timestamp that seemed stuck shows a restart once it moves" {
   with_collector(() => {
-    send_at(0, 0, cold_start)
-    send_at(600, 0, status)
+    play([at(0s, cold_start(0s)), at(600s, status(0s))])
     expect request("inverters").contains("restarts 1  doubts 1")
 
-    send_at(660, 60, status)
-    send_at(720, 120, status)
+    play([at(660s, status(60s)), at(720s, status(120s))])
     expect request("history 10.0.0.7") == """
       2027-03-01T09:00:00Z  restart 1: cold start
       2027-03-01T09:10:00Z  {stuck}
@@ -394,8 +436,7 @@ test "a timestamp that seemed stuck shows a restart once it moves" {
 
 test "a timestamp that falls to 0 is a restart" {
   with_collector(() => {
-    send_at(0, 3600, status)
-    send_at(60, 0, status)
+    play([at(0s, status(3600s)), at(60s, status(0s))])
     expect request("history 10.0.0.7") == """
       2027-03-01T08:00:00Z  started, before its first trap (not counted)
       2027-03-01T09:01:00Z  restart 1: its timestamp reset, and no announcement came
@@ -408,12 +449,12 @@ test "a timestamp that falls to 0 is a restart" {
 test "setting the machine's clock doesn't make a restart, or hide one" {
   with_collector(() => {
     since = checkpoint()
-    send(cold_start(0))
+    send(cold_start(0s))
     move_clock(each(-24h, 24h))
     wait(1m)
-    send(status(6_000))
+    send(status(1m))
     wait(1m)
-    send(status(100))
+    send(status(1s))
     expect request("history 10.0.0.7") == """
       2027-03-01T09:00:00Z  restart 1: cold start
       2027-03-01T09:01:59Z  restart 2: its timestamp reset, and no announcement came
@@ -426,12 +467,12 @@ test "setting the machine's clock doesn't make a restart, or hide one" {
 
 test "a start isn't counted again when the collector takes up a date that was corrected" {
   with_collector(() => {
-    send(cold_start(0))
+    send(cold_start(0s))
     move_clock(3h)
     send_sigterm()
     start([])
     wait(1m)
-    send(status(6_000))
+    send(status(1m))
     expect request("history 10.0.0.7") == "2027-03-01T09:00:00Z  restart 1: cold start\nend\n"
   })
 }
@@ -439,22 +480,16 @@ test "a start isn't counted again when the collector takes up a date that was co
 test "a duplicate isn't counted, however far the date was set forward before it" {
   (change, is_crash) = (each(59m, 1h, 365 * 24h), each(false, true))
   with_collector(() => {
-    began = checkpoint().since
     move_clock(change)
-    for (seconds, trap) in [
-      (1, cold_start(100)),
-      (11, cold_start(100)),
-      (111, status(11_100)),
-      (211, status(21_100)),
-    ] {
-      wait(1s * seconds - 1ms * (checkpoint().since - began))
-      send(trap)
-      if seconds == 1 {
-        wait(3s)
-        if is_crash { kill() } else { send_sigterm() }
-        start([])
-      }
-    }
+    play([at(change + 1s, cold_start(1s))])
+    wait(3s)
+    if is_crash { kill() } else { send_sigterm() }
+    start([])
+    play([
+      at(change + 11s, cold_start(1s)),
+      at(change + 111s, status(111s)),
+      at(change + 211s, status(211s)),
+    ])
 
     expect request("history 10.0.0.7") == "2027-03-01T09:00:00Z  restart 1: cold start\nend\n"
     expect request("traps 10.0.0.7").lines().first_items(4).map(line => line[40..52].trim())
@@ -475,7 +510,7 @@ test "however the clock is set while the collector runs, no restart is invented"
   directions = each([1, 1], [1, -1], [-1, 1])
   with_collector(() => {
     var began = checkpoint().since, restarts = 1
-    send(cold_start(0))
+    send(cold_start(0s))
     for index, round in rounds {
       move_clock(1m * round.minutes * directions[index % 2])
       wait(70s, jumps: 2)
@@ -492,9 +527,9 @@ test "however the clock is set while the collector runs, no restart is invented"
       // Its timestamp has to move, or it would look stuck.
       if round.news is :silent_restart { wait(1s) }
 
-      ticks = (checkpoint().since - began) / 10
+      uptime = 1ms * (checkpoint().since - began)
       if round.news is not :nothing {
-        send(if round.news is :announced_restart { cold_start(ticks) } else { status(ticks) })
+        send(if round.news is :announced_restart { cold_start(uptime) } else { status(uptime) })
       }
     }
 
@@ -512,12 +547,12 @@ test "however the clock is set while the collector runs, no restart is invented"
 
 test "history doesn't go back if the collector starts with an earlier date" {
   with_collector(() => {
-    send(cold_start(0))
+    send(cold_start(0s))
     send_sigterm()
     move_clock(-24h)
     start([])
     wait(5m)
-    send(cold_start(0))
+    send(cold_start(0s))
     expect request("history 10.0.0.7") == """
       2027-03-01T09:00:00Z  restart 1: cold start
       2027-03-01T09:05:00Z  restart 2: cold start
@@ -529,11 +564,11 @@ test "history doesn't go back if the collector starts with an earlier date" {
 
 test "a slow disk doesn't make a trap seem late" {
   with_collector(() => {
-    send(cold_start(0))
+    send(cold_start(0s))
     set_disk_fault(:slow(1m))
-    send(Packet { agent: [10, 0, 0, 8] }.bytes())
+    send(status(0s).from("10.0.0.8"))
     wait(1s)
-    send(status(120))
+    send(status(1200ms))
     set_disk_fault(:ok)
     wait(5m)
     expect request("inverters").contains("restarts 1  doubts 0  traps 2\n")
@@ -543,7 +578,7 @@ test "a slow disk doesn't make a trap seem late" {
 test "a long history is whole" {
   with_collector(() => {
     for _ in 0..101 {
-      send(cold_start(0))
+      send(cold_start(0s))
       wait(31s, jumps: 1)
     }
 
@@ -559,7 +594,7 @@ test "a long history is whole" {
 
 test "a long list of traps is whole and in order, even after a crash" {
   with_collector(() => {
-    for specific in 0..20 { send(Packet { specific }.bytes()) }
+    for specific in 0..20 { send(Packet { specific }) }
 
     kill()
     start([])
@@ -571,10 +606,10 @@ test "a long list of traps is whole and in order, even after a crash" {
 
 test "bad datagrams are counted, and don't get in the way of a good one" {
   with_collector(() => {
-    send([0x30, 0x84, 0xff, 0xff, 0xff, 0xff])
-    send([0x30])
-    send(Packet { version: 1 }.bytes())
-    send(Packet {}.bytes())
+    send_bytes([0x30, 0x84, 0xff, 0xff, 0xff, 0xff])
+    send_bytes([0x30])
+    send(Packet { version: 1 })
+    send(status(0s))
     expect request("discarded") == """
       2  a value runs past the end of what contains it
       1  it isn't SNMP version 1
@@ -583,10 +618,6 @@ test "bad datagrams are counted, and don't get in the way of a good one" {
       """
     expect request("inverters").contains("traps 1\n")
   })
-}
-
-fn cold_start_with(agent: u8, value: [u8]) -> List<u8> {
-  Packet { agent: [10, 0, 0, agent], generic: 0, ticks: 100, bindings: binding(value) }.bytes()
 }
 
 test "an odd value is kept in hex, and only a broken binding loses its trap" {
@@ -599,12 +630,14 @@ test "an odd value is kept in hex, and only a broken binding loses its trap" {
   broken: List<List<u8>> = [[0x5f, 0x81], [4, 5, 0x41], [0x30, 0]]
   with_collector(() => {
     for agent, (value, shown) in odd {
-      send(cold_start_with(u8(agent), value))
+      send(cold_start(1s).from("10.0.0.{agent}").with_value(value))
       expect request("history 10.0.0.{agent}").ends_with("Z  restart 1: cold start\nend\n")
       expect request("traps 10.0.0.{agent}").ends_with(" 1.3.1={shown}\nend\n")
     }
 
-    for agent, value in broken { send(cold_start_with(u8(4 + agent), value)) }
+    for agent, value in broken {
+      send(cold_start(1s).from("10.0.0.{4 + agent}").with_value(value))
+    }
 
     expect request("inverters").count("restarts") == 4
     expect request("discarded") == """
@@ -634,7 +667,7 @@ test "a shutdown is prompt" {
 
 test "the commands print what the collector says, and fail if it refuses or isn't there" {
   with_collector(() => {
-    send(cold_start(0))
+    send(cold_start(0s))
     found = run_command("history 10.0.0.7 --port 8090")
     expect found.exit_code == 0 and found.stdout == "2027-03-01T09:00:00Z  restart 1: cold start\n"
 
@@ -649,13 +682,13 @@ test "the commands print what the collector says, and fail if it refuses or isn'
 
 test "traps that race each other count one restart, while a technician reads" {
   with_collector(() => {
-    send(status(360_000))
+    send(status(1h))
     wait(1m)
-    racers = [cold_start(10), cold_start(10), status(20), status(365_900)]
+    racers = [cold_start(100ms), cold_start(100ms), status(200ms), status(3659s)]
     _ = simulate(
       only: [],
       () => tasks.all(
-        () => tasks.map_index(racers.size, i => send(racers[i], from: "route-{i}")),
+        () => tasks.map_index(racers.size, i => send_bytes(racers[i].bytes(), from: "route-{i}")),
         () => { expect request("history 10.0.0.7").ends_with("end\n") },
       ),
     )
@@ -673,19 +706,19 @@ test "whatever fails, what was shown stays, and a restart is counted once" {
   // to carry on.
   sim.allow_panics(3)
   with_collector(() => {
-    send(cold_start(0))
+    send(cold_start(0s))
     shown = request("history 10.0.0.7").trim_suffix("end\n")
     expect shown.contains("restart 1")
     wait(5m)
     restarted = checkpoint().at
     simulate(() => {
-      send(cold_start(0))
-      send(cold_start(0))
+      send(cold_start(0s))
+      send(cold_start(0s))
     })
 
     // The announcement may have been lost in the failure, but this shows the restart too.
     wait(1m)
-    send(status((checkpoint().at - restarted) / 10))
+    send(status(1ms * (checkpoint().at - restarted)))
     wait(1s)
     power_loss()
     start([])
@@ -700,16 +733,16 @@ test "whatever fails, what was shown stays, and a restart is counted once" {
 
 test "a full disk loses traps but not the history, and collecting goes on afterward" {
   with_collector(() => {
-    send(cold_start(0))
+    send(cold_start(0s))
     wait(5m)
     set_disk_fault(:full)
-    send(cold_start(0))
+    send(cold_start(0s))
     expect request("discarded") == "1  saving it failed, as the log explains\nend\n"
     expect request("inverters").contains("restarts 1")
 
     set_disk_fault(:ok)
     wait(1m)
-    send(status(6_000))
+    send(status(1m))
     expect request("inverters").contains("restarts 2")
   })
 }
@@ -717,7 +750,7 @@ test "a full disk loses traps but not the history, and collecting goes on afterw
 test "a shutdown saves the traps that are waiting" {
   with_collector(() => {
     set_disk_fault(:slow(500ms))
-    for ticks in [0, 10, 20] { send(status(ticks)) }
+    for timestamp in [0s, 100ms, 200ms] { send(status(timestamp)) }
 
     send_sigterm()
     set_disk_fault(:ok)
@@ -730,12 +763,12 @@ test "large datagrams can only take so much memory while they wait for the disk"
   with_collector(() => {
     garbage = List.filled(60_000, u8(0))
     set_disk_fault(:slow(10s))
-    send(cold_start(0))
-    for _ in 0..40 { send(garbage) }
+    send(cold_start(0s))
+    for _ in 0..40 { send_bytes(garbage) }
 
     set_disk_fault(:ok)
     wait(1m)
-    send(garbage)  // There's room again.
+    send_bytes(garbage)  // There's room again.
     expect request("discarded") == """
       6  it came faster than we can save
       35  a value has the wrong type
@@ -747,62 +780,11 @@ test "large datagrams can only take so much memory while they wait for the disk"
 
 // ## The report
 
-// A time of day is on 2027-03-01.
-fn moment(text: Str) -> Moment {
-  time.parse(if text.has('T') { "{text}" } else { "2027-03-01T{text}Z" }) else panic("it's a time")
-}
-
-// A trap, and when it arrives.
-data Sent { at: Moment, packet: Packet }
-
-fn sent(address: Str, at: Str, generic: Int, timestamp: Duration) -> Sent {
-  agent = (addr.parse(address) else panic("it's an address")).bytes()
-  Sent { at: moment(at), packet: Packet { agent, generic, ticks: timestamp / 10ms } }
-}
-
-fn cold_starts(address: Str, arrivals: [Str]) -> List<Sent> {
-  arrivals.map(at => sent(address, at, 0, 1s))
-}
-
-// Each is known from one coldStart, which arrives a second after it.
-fn restarts(address: Str, times: [Str]) -> List<Sent> {
-  cold_starts(address, times).map(trap => Sent { ..trap, at: trap.at + 1s })
-}
-
-fn play(traps: [Sent]) {
-  for trap in traps.sorted_by(it => it.at) {
-    wait(max(trap.at + 200ms - Clock.now(), 0s), jumps: 2)
-    send(trap.packet.bytes())
-  }
-}
-
-// A new collector, which began on 2027-02-27 and has had these traps.
-fn with_site(traps: [Sent], scene: fn()) { with_site_since("2027-02-27T09:00:00Z", traps, scene) }
-
-fn with_site_since(began: Str, traps: [Sent], scene: fn()) {
-  with_collector(() => {
-    send_sigterm()
-    move_clock(moment(began) - moment("09:00:00"))
-    start([])
-    play(traps)
-    scene()
-  })
-}
-
-// Leaves off the last newline.
-fn printed(command: Str) -> Text {
-  run = run_command("{command} --port 8090")
-  expect run.exit_code == 0 and run.stderr == ""
-  run.stdout.strip_suffix("\n") else panic("it prints a line")
-}
-
-fn report(options: Str) -> Text { printed("report {options}") }
-
 fn small_site(times_of_10: [Str]) -> List<Sent> {
   restarts("10.0.0.1", ["06:00:00", "10:00:00"])
     + restarts("10.0.0.2", ["06:10:00", "10:00:30"])
     + restarts("10.0.0.10", times_of_10)
-    + [sent("10.0.1.1", "2027-02-27T17:00:00Z", 6, 1h)]
+    + [sent("10.0.1.1", "2027-02-27T17:00:00Z", status(1h))]
 }
 
 fn site_with_groups() -> List<Sent> { small_site(["10:01:30", "13:00:00", "13:01:00", "13:03:00"]) }
@@ -824,14 +806,14 @@ test "a report has its inverters, its groups, the silent ones and the total" {
 }
 
 test "restarts that are withdrawn leave the report, and stay out of it after a crash" {
-  with_site(cold_starts("10.0.0.1", ["10:00:01", "10:00:36", "10:01:11"]), () => {
+  with_site(restarts("10.0.0.1", ["10:00:00", "10:00:35", "10:01:10"]), () => {
     expect report("2027-03-01") == """
       10.0.0.1         restarts 3  alone 3  doubts 0
       2027-03-01T10:00:00Z  loop: 3 restarts until 2027-03-01T10:01:10Z: 10.0.0.1
       total  restarts 3  doubts 0  inverters 1 of 1
       """
 
-    play([sent("10.0.0.1", "10:02:00", 6, 120s)])
+    play([sent("10.0.0.1", "10:02:00", status(120s))])
     shown = report("2027-03-01")
     expect shown == """
       10.0.0.1         restarts 1  alone 1  doubts 0
@@ -845,8 +827,8 @@ test "restarts that are withdrawn leave the report, and stay out of it after a c
 }
 
 test "a report counts saved and open doubts, but not the start before a first trap" {
-  arrivals: List<Str> = ["10:00:01", "10:00:21", "10:00:41", "10:01:01", "10:01:21", "10:01:41"]
-  with_site(cold_starts("10.0.0.1", arrivals) + [sent("10.0.0.2", "10:00:00", 6, 1h)], () => {
+  times: List<Str> = ["10:00:00", "10:00:20", "10:00:40", "10:01:00", "10:01:20", "10:01:40"]
+  with_site(restarts("10.0.0.1", times) + [sent("10.0.0.2", "10:00:00", status(1h))], () => {
     expect request("history 10.0.0.1").ends_with("later traps may settle this\nend\n")
     expect report("2027-03-01") == """
       10.0.0.1         restarts 3  alone 3  doubts 3
@@ -942,7 +924,8 @@ test "what a report's period or hours leave out plays no part in it" {
 }
 
 test "a report lists an inverter that has only an open doubt, if that's in the period" {
-  with_site([sent("10.0.0.1", "10:00:00", 6, 1h), sent("10.0.0.1", "10:01:00", 6, 5h)], () => {
+  traps = [sent("10.0.0.1", "10:00:00", status(1h)), sent("10.0.0.1", "10:01:00", status(5h))]
+  with_site(traps, () => {
     expect request("history 10.0.0.1").ends_with("later traps may settle this\nend\n")
     expect report("2027-03-01T10:01:00Z") == """
       10.0.0.1         restarts 0  alone 0  doubts 1
@@ -1010,10 +993,14 @@ test "reports that race with traps each show one moment, and every trap is colle
       total  restarts 2  doubts 0  inverters 2 of 2
       """,
   ]
-  traps = cold_starts("10.0.0.1", ["10:00:01", "10:01:01"]) + [sent("10.0.0.2", "10:00:00", 6, 1h)]
+  traps =
+    restarts("10.0.0.1", ["10:00:00", "10:01:00"]) + [sent("10.0.0.2", "10:00:00", status(1h))]
   with_site(traps, () => {
     wait(1m)
-    racers = [sent("10.0.0.1", "10:02:01", 6, 121s), sent("10.0.0.2", "10:02:01", 0, 1s)]
+    racers = [
+      sent("10.0.0.1", "10:02:01", status(121s)),
+      sent("10.0.0.2", "10:02:01", cold_start(1s)),
+    ]
     _ = simulate(
       only: [],
       () => tasks.all(
@@ -1074,7 +1061,7 @@ test "the listings show times by the zone's clock, only for the command that's g
 // Berlin's clocks go back from 03:00 to 02:00 at 01:00:00Z. The last trap leaves a doubt open.
 fn autumn_night() -> List<Sent> {
   restarts("10.0.0.1", ["2027-10-31T00:59:00Z", "2027-10-31T01:00:00Z", "2027-10-31T01:01:00Z"])
-    + [sent("10.0.0.1", "2027-10-31T01:59:00Z", 6, 5h)]
+    + [sent("10.0.0.1", "2027-10-31T01:59:00Z", status(5h))]
 }
 
 test "a history keeps every entry in its place when the site's clock goes back" {

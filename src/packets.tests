@@ -1,5 +1,6 @@
 // Builds packets for the tests. It's written from X.690 and RFC 1157, and shares no code with the
 // decoder.
+import addr
 
 // With `padding` above 0, the length has the long form, with that many bytes less one of zeros.
 pub fn element(tag: u8, content: [u8], padding: Size = 0) -> List<u8> {
@@ -22,15 +23,43 @@ pub const enterprise: [u8; 8] = [0x2b, 6, 1, 4, 1, 0x81, 0xfd, 0x59]
 // Its name is 1.3.1.
 pub fn binding(value: [u8]) -> List<u8> { element(0x30, concat([element(6, [0x2b, 1]), value])) }
 
+// These are RFC 1157's generic trap numbers.
+const cold_start_number = 0
+const warm_start_number = 1
+const link_up_number = 3
+const enterprise_specific_number = 6
+
 pub data Packet {
   version: Int = 0,
   pdu_tag: u8 = 0xa4,
   agent: List<u8> = [10, 0, 0, 7],
-  generic: Int = 6,
+  generic: Int = enterprise_specific_number,
   specific: Int = 0,
   ticks: Int = 0,
   bindings: List<u8> = [],
   padding: Size = 0,
+}
+
+fn of_kind(generic: Int, timestamp: Duration) -> Packet {
+  Packet { generic, ticks: timestamp / 10ms }
+}
+
+pub fn cold_start(timestamp: Duration) -> Packet { of_kind(cold_start_number, timestamp) }
+
+pub fn warm_start(timestamp: Duration) -> Packet { of_kind(warm_start_number, timestamp) }
+
+pub fn link_up(timestamp: Duration) -> Packet { of_kind(link_up_number, timestamp) }
+
+// An ordinary trap, of the vendor's own.
+pub fn status(timestamp: Duration) -> Packet { of_kind(enterprise_specific_number, timestamp) }
+
+pub fn Packet.from(self, agent: Str) -> Packet {
+  Packet { ..self, agent: (addr.parse(agent) else panic("it's an address")).bytes() }
+}
+
+// Gives it one binding, which has this encoded value.
+pub fn Packet.with_value(self, value: [u8]) -> Packet {
+  Packet { ..self, bindings: binding(value) }
 }
 
 pub fn Packet.bytes(self) -> List<u8> {
