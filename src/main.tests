@@ -1058,33 +1058,19 @@ test "the listings show times by the zone's clock, only for the command that's g
   })
 }
 
-// Berlin's clocks go back from 03:00 to 02:00 at 01:00:00Z. The last trap leaves a doubt open.
-fn autumn_night() -> List<Sent> {
-  restarts("10.0.0.1", ["2027-10-31T00:59:00Z", "2027-10-31T01:00:00Z", "2027-10-31T01:01:00Z"])
-    + [sent("10.0.0.1", "2027-10-31T01:59:00Z", status(5h))]
-}
-
-test "a history keeps every entry in its place when the site's clock goes back" {
-  with_site(autumn_night(), () => {
-    expect printed("history 10.0.0.1 --zone Europe/Berlin") == """
-      2027-10-31T02:59:00+02:00  restart 1: cold start
-      2027-10-31T02:00:00+01:00  restart 2: cold start
-      2027-10-31T02:01:00+01:00  restart 3: cold start
-      2027-10-31T02:59:00+01:00  doubtful: its timestamp doesn't match the time that has passed (not counted); later traps may settle this
-      """
-  })
-}
-
-// Berlin's clocks go back at 01:00:00Z.
-fn with_repeated_hour(more: [Sent], scene: fn()) {
-  times: List<Str> = ["00:10", "00:59", "01:00", "01:01", "01:10", "02:00"]
+// Berlin's clocks go back from 03:00 to 02:00 at 01:00:00Z. The inverter restarts before that hour
+// and in both of its passes, and then the `later` traps come.
+fn with_autumn_night(later: [Sent], scene: fn()) {
+  times: List<Str> = ["00:10", "00:59", "01:00", "01:01", "01:10"]
   night = times.flat_map(time => restarts("10.0.0.1", ["2026-10-25T{time}:00Z"]))
-  traps = restarts("10.0.0.1", ["2026-10-24T23:59:59Z"]) + night + more
+  traps = restarts("10.0.0.1", ["2026-10-24T23:59:59Z"]) + night + later
   with_site_since("2026-10-24T23:00:00Z", traps, scene)
 }
 
-test "a time that the site's clock shows twice has its offset, and no other does" {
-  with_repeated_hour(restarts("10.0.0.2", ["2026-11-01T05:59:59Z"]), () => {
+fn restart_after_the_hour() -> List<Sent> { restarts("10.0.0.1", ["2026-10-25T02:00:00Z"]) }
+
+test "a history keeps every entry in its place when the site's clock goes back" {
+  with_autumn_night([sent("10.0.0.1", "2026-10-25T01:59:00Z", status(5h))], () => {
     expect printed("history 10.0.0.1 --zone Europe/Berlin") == """
       2026-10-25T01:59:59  restart 1: cold start
       2026-10-25T02:10:00+02:00  restart 2: cold start
@@ -1092,16 +1078,34 @@ test "a time that the site's clock shows twice has its offset, and no other does
       2026-10-25T02:00:00+01:00  restart 4: cold start
       2026-10-25T02:01:00+01:00  restart 5: cold start
       2026-10-25T02:10:00+01:00  restart 6: cold start
-      2026-10-25T03:00:00  restart 7: cold start
+      2026-10-25T02:59:00+01:00  doubtful: its timestamp doesn't match the time that has passed (not counted); later traps may settle this
       """
-    expect printed("traps 10.0.0.1 --zone Europe/Berlin").starts_with("2026-10-25T02:00:00+02:00  ")
-    expect printed("inverters --zone America/New_York").lines()[1]
-      == "10.0.0.2         up since 2026-11-01T01:59:59-04:00  last heard 2026-11-01T01:00:00-05:00  restarts 1  doubts 0  traps 1"
   })
 }
 
+test "a time that the site's clock shows twice has its offset, and no other does" {
+  with_autumn_night(
+    restart_after_the_hour() + restarts("10.0.0.2", ["2026-11-01T05:59:59Z"]),
+    () => {
+      expect printed("history 10.0.0.1 --zone Europe/Berlin") == """
+        2026-10-25T01:59:59  restart 1: cold start
+        2026-10-25T02:10:00+02:00  restart 2: cold start
+        2026-10-25T02:59:00+02:00  restart 3: cold start
+        2026-10-25T02:00:00+01:00  restart 4: cold start
+        2026-10-25T02:01:00+01:00  restart 5: cold start
+        2026-10-25T02:10:00+01:00  restart 6: cold start
+        2026-10-25T03:00:00  restart 7: cold start
+        """
+      expect printed("traps 10.0.0.1 --zone Europe/Berlin")
+        .starts_with("2026-10-25T02:00:00+02:00  ")
+      expect printed("inverters --zone America/New_York").lines()[1]
+        == "10.0.0.2         up since 2026-11-01T01:59:59-04:00  last heard 2026-11-01T01:00:00-05:00  restarts 1  doubts 0  traps 1"
+    },
+  )
+}
+
 test "a report takes a time with the zone's offset, and shows one in a repeated hour" {
-  with_repeated_hour([], () => {
+  with_autumn_night(restart_after_the_hour(), () => {
     for from in ["2026-10-25T02:30:00+02:00", "2026-10-25T02:30:00"] {
       expect report("{from} 2026-10-25T02:05:00+01:00 --zone Europe/Berlin") == """
         10.0.0.1         restarts 3  alone 3  doubts 0
