@@ -10,42 +10,42 @@ import ./packets { Packet, cold_start, element, link_up, status, warm_start }
 
 with scenarios
 
-fn with_collector(scene: fn()) {
+pub fn with_collector(scene: fn()) {
   settings: List<Str> = ["serve", "--listen", "127.0.0.1:1162", "--data", "data", "--port", "8090"]
   scenarios.run(main, settings: settings, scene)
 }
 
 // Takes 100 ms, and checks that the collector doesn't reply.
-fn send_bytes(datagram: [u8], from: Str = "network") {
+pub fn send_bytes(datagram: [u8], from: Str = "network") {
   udp_connect_to(from, 1162)
   expect write_bytes(from, datagram, 100ms).bytes().is_empty()
 }
 
-fn send(packet: Packet) { send_bytes(packet.bytes()) }
+pub fn send(packet: Packet) { send_bytes(packet.bytes()) }
 
 // Asks the review port directly.
-fn request(line: Str) -> Text {
+pub fn request(line: Str) -> Text {
   reply = write_bytes("technician", "{line}\n", 5s).bytes().utf8_lossy()
   close("technician")
   reply
 }
 
 // Runs a command, and leaves off the last newline of what it prints.
-fn printed(command: Str) -> Text {
+pub fn printed(command: Str) -> Text {
   run = run_command("{command} --port 8090")
   expect run.exit_code == 0 and run.stderr == ""
   run.stdout.strip_suffix("\n") else panic("it prints a line")
 }
 
-fn report(options: Str) -> Text { printed("report {options}") }
+pub fn report(options: Str) -> Text { printed("report {options}") }
 
 // ## Traps that arrive at given times
 
 // A trap, and the machine's date when it arrives.
-data Sent { at: Moment, packet: Packet }
+pub data Sent { at: Moment, packet: Packet }
 
 // Sends each trap just after its time, whatever order they're given in.
-fn play(traps: [Sent]) {
+pub fn play(traps: [Sent]) {
   for trap in traps.sorted_by(it => it.at) {
     wait(max(trap.at + 200ms - Clock.now(), 0s), jumps: 2)
     send(trap.packet)
@@ -58,25 +58,27 @@ fn moment(text: Str) -> Moment {
 }
 
 // The trap arrives this long after 09:00, when a scene begins.
-fn at(elapsed: Duration, packet: Packet) -> Sent {
+pub fn at(elapsed: Duration, packet: Packet) -> Sent {
   Sent { at: moment("09:00:00") + elapsed, packet }
 }
 
-fn at_each(times: [Duration], packet: Packet) -> List<Sent> { times.map(it => at(it, packet)) }
+pub fn at_each(times: [Duration], packet: Packet) -> List<Sent> { times.map(it => at(it, packet)) }
 
-fn sent(address: Str, arrival: Str, packet: Packet) -> Sent {
+pub fn sent(address: Str, arrival: Str, packet: Packet) -> Sent {
   Sent { at: moment(arrival), packet: packet.from(address) }
 }
 
 // Each is shown by one coldStart, which arrives a second after it. They all have the same bytes.
-fn restarts(address: Str, times: [Str]) -> List<Sent> {
+pub fn restarts(address: Str, times: [Str]) -> List<Sent> {
   times.map(it => Sent { at: moment(it) + 1s, packet: cold_start(1s).from(address) })
 }
 
 // A new collector, which began on 2027-02-27 and has had these traps.
-fn with_site(traps: [Sent], scene: fn()) { with_site_since("2027-02-27T09:00:00Z", traps, scene) }
+pub fn with_site(traps: [Sent], scene: fn()) {
+  with_site_since("2027-02-27T09:00:00Z", traps, scene)
+}
 
-fn with_site_since(began: Str, traps: [Sent], scene: fn()) {
+pub fn with_site_since(began: Str, traps: [Sent], scene: fn()) {
   with_collector(() => {
     send_sigterm()
     move_clock(moment(began) - moment("09:00:00"))
@@ -775,392 +777,5 @@ test "large datagrams can only take so much memory while they wait for the disk"
       end
 
       """
-  })
-}
-
-// ## The report
-
-fn small_site(times_of_10: [Str]) -> List<Sent> {
-  restarts("10.0.0.1", ["06:00:00", "10:00:00"])
-    + restarts("10.0.0.2", ["06:10:00", "10:00:30"])
-    + restarts("10.0.0.10", times_of_10)
-    + [sent("10.0.1.1", "2027-02-27T17:00:00Z", status(1h))]
-}
-
-fn site_with_groups() -> List<Sent> { small_site(["10:01:30", "13:00:00", "13:01:00", "13:03:00"]) }
-
-test "a report has its inverters, its groups, the silent ones and the total" {
-  with_site(site_with_groups(), () => {
-    expect request("inverters").lines().map(line => line.cut(' ').0)
-      == ["10.0.0.1", "10.0.0.2", "10.0.0.10", "10.0.1.1", "end"]
-    expect report("2027-03-01 2027-03-02 --hours 09:00-16:00") == """
-      10.0.0.10        restarts 4  alone 3  doubts 0
-      10.0.0.1         restarts 1  alone 0  doubts 0
-      10.0.0.2         restarts 1  alone 0  doubts 0
-      2027-03-01T10:00:00Z  together: 3 inverters until 2027-03-01T10:01:30Z: 10.0.0.1 10.0.0.2 10.0.0.10
-      2027-03-01T13:00:00Z  loop: 3 restarts until 2027-03-01T13:03:00Z: 10.0.0.10
-      10.0.1.1         silent since 2027-02-27T17:00:00Z
-      total  restarts 6  doubts 0  inverters 3 of 4
-      """
-  })
-}
-
-test "restarts that are withdrawn leave the report, and stay out of it after a crash" {
-  with_site(restarts("10.0.0.1", ["10:00:00", "10:00:35", "10:01:10"]), () => {
-    expect report("2027-03-01") == """
-      10.0.0.1         restarts 3  alone 3  doubts 0
-      2027-03-01T10:00:00Z  loop: 3 restarts until 2027-03-01T10:01:10Z: 10.0.0.1
-      total  restarts 3  doubts 0  inverters 1 of 1
-      """
-
-    play([sent("10.0.0.1", "10:02:00", status(120s))])
-    shown = report("2027-03-01")
-    expect shown == """
-      10.0.0.1         restarts 1  alone 1  doubts 0
-      total  restarts 1  doubts 0  inverters 1 of 1
-      """
-
-    kill()
-    start([])
-    expect report("2027-03-01") == shown
-  })
-}
-
-test "a report counts saved and open doubts, but not the start before a first trap" {
-  times: List<Str> = ["10:00:00", "10:00:20", "10:00:40", "10:01:00", "10:01:20", "10:01:40"]
-  with_site(restarts("10.0.0.1", times) + [sent("10.0.0.2", "10:00:00", status(1h))], () => {
-    expect request("history 10.0.0.1").ends_with("later traps may settle this\nend\n")
-    expect report("2027-03-01") == """
-      10.0.0.1         restarts 3  alone 3  doubts 3
-      2027-03-01T10:00:00Z  loop: 3 restarts until 2027-03-01T10:01:20Z: 10.0.0.1
-      total  restarts 3  doubts 3  inverters 1 of 2
-      """
-  })
-}
-
-test "two inverters aren't together, however often they restart" {
-  times: List<Str> = ["10:00:00", "10:01:00", "10:02:00"]
-  with_site(restarts("10.0.1.1", times) + restarts("10.0.0.10", times), () => {
-    expect report("2027-03-01") == """
-      10.0.0.10        restarts 3  alone 3  doubts 0
-      10.0.1.1         restarts 3  alone 3  doubts 0
-      2027-03-01T10:00:00Z  loop: 3 restarts until 2027-03-01T10:02:00Z: 10.0.0.10
-      2027-03-01T10:00:00Z  loop: 3 restarts until 2027-03-01T10:02:00Z: 10.0.1.1
-      total  restarts 6  doubts 0  inverters 2 of 2
-      """
-  })
-}
-
-test "a restart can be in both kinds of group, and on a tie the loop comes second" {
-  traps = restarts("10.0.0.1", ["10:00:00", "10:01:00", "10:03:00"])
-    + restarts("10.0.0.2", ["10:00:00.5"])
-    + restarts("10.0.0.3", ["10:00:30"])
-  with_site(traps, () => {
-    expect report("2027-03-01") == """
-      10.0.0.1         restarts 3  alone 1  doubts 0
-      10.0.0.2         restarts 1  alone 0  doubts 0
-      10.0.0.3         restarts 1  alone 0  doubts 0
-      2027-03-01T10:00:00Z  together: 3 inverters until 2027-03-01T10:01:00Z: 10.0.0.1 10.0.0.2 10.0.0.3
-      2027-03-01T10:00:00Z  loop: 3 restarts until 2027-03-01T10:03:00Z: 10.0.0.1
-      total  restarts 5  doubts 0  inverters 3 of 3
-      """
-  })
-}
-
-test "inverters that restart one after another are together, and ten of them are named" {
-  (size, more) = each((10, ""), (11, " and 1 more"), (12, " and 2 more"))
-  var traps = List<Sent>(), tallies = ""
-  for number in 1..=size {
-    address = "10.0.0.{number}"
-    traps += restarts(address, ["10:{(number - 1).zero_pad(2)}:00"])
-    tallies.add("{address.pad_end(15)}  restarts 1  alone 0  doubts 0\n")
-  }
-
-  with_site(traps, () => {
-    expect report("2027-03-01") == """
-      {tallies}2027-03-01T10:00:00Z  together: {size} inverters until 2027-03-01T10:{(size - 1).zero_pad(2)}:00Z: 10.0.0.1 10.0.0.2 10.0.0.3 10.0.0.4 10.0.0.5 10.0.0.6 10.0.0.7 10.0.0.8 10.0.0.9 10.0.0.10{more}
-      total  restarts {size}  doubts 0  inverters {size} of {size}
-      """
-  })
-}
-
-test "the gap between restarts is measured to the second, as the histories show them" {
-  traps = restarts("10.0.0.3", ["10:00:00"])
-    + restarts("10.0.0.2", ["10:01:00.6"])
-    + restarts("10.0.0.1", ["10:01:30"])
-  with_site(traps, () => {
-    expect report("2027-03-01").lines()[3]
-      == "2027-03-01T10:00:00Z  together: 3 inverters until 2027-03-01T10:01:30Z: 10.0.0.1 10.0.0.2 10.0.0.3"
-  })
-}
-
-test "a report has no group if the restarts are a second too far apart" {
-  with_site(small_site(["10:01:31", "13:00:00", "13:01:00", "13:03:01"]), () => {
-    expect report("2027-03-01") == """
-      10.0.0.10        restarts 4  alone 4  doubts 0
-      10.0.0.1         restarts 2  alone 2  doubts 0
-      10.0.0.2         restarts 2  alone 2  doubts 0
-      10.0.1.1         silent since 2027-02-27T17:00:00Z
-      total  restarts 8  doubts 0  inverters 3 of 4
-      """
-  })
-}
-
-test "what a report's period or hours leave out plays no part in it" {
-  with_site(site_with_groups(), () => {
-    expect report("2027-03-01T10:00:30Z 2027-03-01T13:03:00Z") == """
-      10.0.0.10        restarts 3  alone 3  doubts 0
-      10.0.0.2         restarts 1  alone 1  doubts 0
-      10.0.0.1         silent since 2027-03-01T10:00:01Z
-      10.0.1.1         silent since 2027-02-27T17:00:00Z
-      total  restarts 4  doubts 0  inverters 2 of 4
-      """
-    expect report("2027-02-27 --hours 13:01-06:10") == """
-      10.0.0.10        restarts 2  alone 2  doubts 0
-      10.0.0.1         restarts 1  alone 1  doubts 0
-      total  restarts 3  doubts 0  inverters 2 of 4
-      """
-  })
-}
-
-test "a report lists an inverter that has only an open doubt, if that's in the period" {
-  traps = [sent("10.0.0.1", "10:00:00", status(1h)), sent("10.0.0.1", "10:01:00", status(5h))]
-  with_site(traps, () => {
-    expect request("history 10.0.0.1").ends_with("later traps may settle this\nend\n")
-    expect report("2027-03-01T10:01:00Z") == """
-      10.0.0.1         restarts 0  alone 0  doubts 1
-      total  restarts 0  doubts 1  inverters 1 of 1
-      """
-    expect report("2027-03-01 2027-03-01T10:01:00Z")
-      == "total  restarts 0  doubts 0  inverters 0 of 1"
-  })
-}
-
-test "a report of an empty site has just its total, and none comes without a collector" {
-  with_collector(() => {
-    expect report("2027-03-01") == "total  restarts 0  doubts 0  inverters 0 of 0"
-    expect request("report soon") == "error: unknown request\n"
-
-    send_sigterm()
-    run = run_command("report 2027-03-01 --port 8090")
-    expect run.exit_code == 1 and run.stdout == ""
-  })
-}
-
-test "a bad option gets a message and no report" {
-  options = each(
-    "",
-    "2027-02-30",
-    "2027-03-01 2027-03-01",
-    "2027-03-01 --hours 09:00-09:00",
-    "2027-03-01 --hours 09:00-25:00",
-    "2027-03-01T11:00:00",
-    "2027-03-01T10:00:00Z 2027-03-01T11:00:00 --zone Europe/Berlin",
-    "2027-03-28T02:30:00 --zone Europe/Berlin",
-    "2026-10-25T02:30:00+02:00",
-    "2026-10-25T03:30:00+02:00 --zone Europe/Berlin",
-    "2026-10-25T02:05:00+01:00 2026-10-25T02:30:00+02:00 --zone Europe/Berlin",
-  )
-  with_collector(() => {
-    run = run_command("report {options} --port 8090")
-    expect run.exit_code == 2 and run.stdout == "" and run.stderr != ""
-  })
-}
-
-test "a report writes nothing" {
-  with_site(site_with_groups(), () => {
-    writes = scenarios.count_writes_containing("")
-    expect report("2027-03-01").contains("total  restarts 8")
-    expect writes > 0 and scenarios.count_writes_containing("") == writes
-  })
-}
-
-test "reports that race with traps each show one moment, and every trap is collected" {
-  // The first inverter to be read is the first to change, so a report that mixed two moments would
-  // have the last one's restart without the first one's withdrawal.
-  moments: List<Str> = [
-    """
-      10.0.0.1         restarts 2  alone 2  doubts 0
-      total  restarts 2  doubts 0  inverters 1 of 2
-      """,
-    """
-      10.0.0.1         restarts 1  alone 1  doubts 0
-      total  restarts 1  doubts 0  inverters 1 of 2
-      """,
-    """
-      10.0.0.1         restarts 1  alone 1  doubts 0
-      10.0.0.2         restarts 1  alone 1  doubts 0
-      total  restarts 2  doubts 0  inverters 2 of 2
-      """,
-  ]
-  traps =
-    restarts("10.0.0.1", ["10:00:00", "10:01:00"]) + [sent("10.0.0.2", "10:00:00", status(1h))]
-  with_site(traps, () => {
-    wait(1m)
-    racers = [
-      sent("10.0.0.1", "10:02:01", status(121s)),
-      sent("10.0.0.2", "10:02:01", cold_start(1s)),
-    ]
-    _ = simulate(
-      only: [],
-      () => tasks.all(
-        () => for racer in racers { _ = write_bytes("network", racer.packet.bytes(), 0s) },
-        () => tasks.map_index(2, _ => { expect moments.has(report("2027-03-01")) }),
-      ),
-    )
-
-    wait(1s)
-    expect report("2027-03-01") == moments[2]
-  })
-}
-
-test "whatever fails, a report is whole, or else prints nothing and exits with 1" {
-  with_site(site_with_groups(), () => {
-    whole = "{report("2027-03-01")}\n"
-    simulate(() => {
-      run = run_command("report 2027-03-01 --port 8090")
-      if run.exit_code == 0 {
-        expect run.stdout == whole
-      } else {
-        // A simulated crash kills the command along with the collector, before it can say anything.
-        expect run.stdout == "" and run.exit_code == if run.stderr == "" { 137 } else { 1 }
-      }
-    })
-  })
-}
-
-// ## Time zones
-
-fn march_and_july() -> List<Sent> { restarts("10.0.0.1", ["10:00:00", "2027-07-01T10:00:00Z"]) }
-
-test "the listings show times by the zone's clock, only for the command that's given it" {
-  with_site(march_and_july(), () => {
-    writes = scenarios.count_writes_containing("")
-    expect printed("history 10.0.0.1 --zone Europe/Berlin") == """
-      2027-03-01T11:00:00  restart 1: cold start
-      2027-07-01T12:00:00  restart 2: cold start
-      """
-    expect printed("history 10.0.0.1 --zone UTC") == """
-      2027-03-01T10:00:00  restart 1: cold start
-      2027-07-01T10:00:00  restart 2: cold start
-      """
-    expect printed("history 10.0.0.1") == """
-      2027-03-01T10:00:00Z  restart 1: cold start
-      2027-07-01T10:00:00Z  restart 2: cold start
-      """
-    expect printed("inverters --zone Asia/Kolkata")
-      == "10.0.0.1         up since 2027-07-01T15:30:00  last heard 2027-07-01T15:30:01  restarts 2  doubts 0  traps 2"
-
-    rest = printed("traps 10.0.0.1").lines().map(line => copy line[20..])
-    expect printed("traps 10.0.0.1 --zone America/Los_Angeles")
-      == "2027-03-01T02:00:01{rest[0]}\n2027-07-01T03:00:01{rest[1]}"
-    expect scenarios.count_writes_containing("") == writes
-  })
-}
-
-// Berlin's clocks go back from 03:00 to 02:00 at 01:00:00Z. The inverter restarts before that hour
-// and in both of its passes, and then the `later` traps come.
-fn with_autumn_night(later: [Sent], scene: fn()) {
-  times: List<Str> = ["00:10", "00:59", "01:00", "01:01", "01:10"]
-  night = times.flat_map(time => restarts("10.0.0.1", ["2026-10-25T{time}:00Z"]))
-  traps = restarts("10.0.0.1", ["2026-10-24T23:59:59Z"]) + night + later
-  with_site_since("2026-10-24T23:00:00Z", traps, scene)
-}
-
-fn restart_after_the_hour() -> List<Sent> { restarts("10.0.0.1", ["2026-10-25T02:00:00Z"]) }
-
-test "a history keeps every entry in its place when the site's clock goes back" {
-  with_autumn_night([sent("10.0.0.1", "2026-10-25T01:59:00Z", status(5h))], () => {
-    expect printed("history 10.0.0.1 --zone Europe/Berlin") == """
-      2026-10-25T01:59:59  restart 1: cold start
-      2026-10-25T02:10:00+02:00  restart 2: cold start
-      2026-10-25T02:59:00+02:00  restart 3: cold start
-      2026-10-25T02:00:00+01:00  restart 4: cold start
-      2026-10-25T02:01:00+01:00  restart 5: cold start
-      2026-10-25T02:10:00+01:00  restart 6: cold start
-      2026-10-25T02:59:00+01:00  doubtful: its timestamp doesn't match the time that has passed (not counted); later traps may settle this
-      """
-  })
-}
-
-test "a time that the site's clock shows twice has its offset, and no other does" {
-  with_autumn_night(
-    restart_after_the_hour() + restarts("10.0.0.2", ["2026-11-01T05:59:59Z"]),
-    () => {
-      expect printed("history 10.0.0.1 --zone Europe/Berlin") == """
-        2026-10-25T01:59:59  restart 1: cold start
-        2026-10-25T02:10:00+02:00  restart 2: cold start
-        2026-10-25T02:59:00+02:00  restart 3: cold start
-        2026-10-25T02:00:00+01:00  restart 4: cold start
-        2026-10-25T02:01:00+01:00  restart 5: cold start
-        2026-10-25T02:10:00+01:00  restart 6: cold start
-        2026-10-25T03:00:00  restart 7: cold start
-        """
-      expect printed("traps 10.0.0.1 --zone Europe/Berlin")
-        .starts_with("2026-10-25T02:00:00+02:00  ")
-      expect printed("inverters --zone America/New_York").lines()[1]
-        == "10.0.0.2         up since 2026-11-01T01:59:59-04:00  last heard 2026-11-01T01:00:00-05:00  restarts 1  doubts 0  traps 1"
-    },
-  )
-}
-
-test "a report takes a time with the zone's offset, and shows one in a repeated hour" {
-  with_autumn_night(restart_after_the_hour(), () => {
-    for from in ["2026-10-25T02:30:00+02:00", "2026-10-25T02:30:00"] {
-      expect report("{from} 2026-10-25T02:05:00+01:00 --zone Europe/Berlin") == """
-        10.0.0.1         restarts 3  alone 3  doubts 0
-        2026-10-25T02:59:00+02:00  loop: 3 restarts until 2026-10-25T02:01:00+01:00: 10.0.0.1
-        total  restarts 3  doubts 0  inverters 1 of 1
-        """
-    }
-  })
-}
-
-test "an unknown or empty zone is a bad option" {
-  with_collector(() => {
-    for command in ["inverters", "history 10.0.0.7", "traps 10.0.0.7", "report 2027-03-01"] {
-      for name in ["Europe/Nowhere", `""`, "localtime", `"UTC "`] {
-        run = run_command("{command} --zone {name} --port 8090")
-        expect run.exit_code == 2 and run.stdout == "" and run.stderr.contains("IANA time zone")
-      }
-
-      expect request("{command} --zone Europe/Nowhere") == "error: unknown request\n"
-    }
-  })
-}
-
-test "a report's hours go by the site's clock on the day of each restart" {
-  with_site(march_and_july(), () => {
-    expect report("2027-03-01 --hours 11:30-12:30 --zone Europe/Berlin") == """
-      10.0.0.1         restarts 1  alone 1  doubts 0
-      total  restarts 1  doubts 0  inverters 1 of 1
-      """
-  })
-}
-
-test "a report shows its groups by the site's clock" {
-  with_site(site_with_groups().filter(trap => trap.packet.agent != [10, 0, 1, 1]), () => {
-    expect report("2027-03-01 2027-03-02 --hours 11:00-15:00 --zone Europe/Berlin") == """
-      10.0.0.10        restarts 4  alone 3  doubts 0
-      10.0.0.1         restarts 1  alone 0  doubts 0
-      10.0.0.2         restarts 1  alone 0  doubts 0
-      2027-03-01T11:00:00  together: 3 inverters until 2027-03-01T11:01:30: 10.0.0.1 10.0.0.2 10.0.0.10
-      2027-03-01T14:00:00  loop: 3 restarts until 2027-03-01T14:03:00: 10.0.0.10
-      total  restarts 6  doubts 0  inverters 3 of 3
-      """
-  })
-}
-
-test "a report's dates are local days, and a time with a Z is still UTC" {
-  traps = restarts("10.0.0.1", ["2027-02-28T13:59:58Z"])
-    + restarts("10.0.0.2", ["2027-02-28T14:00:00Z", "2027-02-28T20:00:00Z", "14:00:00"])
-  with_site(traps, () => {
-    for period in ["2027-03-01 2027-03-02", "2027-02-28T14:00:00Z 2027-03-02T00:00:00"] {
-      expect report("{period} --zone Australia/Brisbane") == """
-        10.0.0.2         restarts 2  alone 2  doubts 0
-        10.0.0.1         silent since 2027-02-28T23:59:59
-        total  restarts 2  doubts 0  inverters 1 of 2
-        """
-    }
   })
 }
