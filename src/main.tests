@@ -39,6 +39,11 @@ pub fn printed(command: Str) -> Text {
 
 pub fn report(options: Str) -> Text { printed("report {options}") }
 
+// What `traps` says that each trap from 10.0.0.7 was taken for.
+pub fn verdicts() -> List<Text> {
+  printed("traps 10.0.0.7").lines().map(line => copy line[40..52].trim())
+}
+
 // ## Traps that arrive at given times
 
 // A trap, and the machine's date when it arrives.
@@ -154,6 +159,16 @@ test "an odd value is kept in hex, and only a broken binding loses its trap" {
       end
 
       """
+  })
+}
+
+test "an agent address of the wrong size loses its trap, and a null of the wrong size doesn't" {
+  with_collector(() => {
+    send(Packet { agent: [10, 0, 0] })
+    send(cold_start(1s).with_value([5, 1, 0]))
+    expect printed("inverters").contains("restarts 1  ")
+    expect printed("traps 10.0.0.7").ends_with(" 1.3.1=tag05:00")
+    expect printed("discarded") == "1  an address or a null has the wrong size"
   })
 }
 

@@ -1,12 +1,27 @@
 // What the real main keeps when it's stopped, crashes or has trouble with its disk.
 import sim
-import server/scenarios { checkpoint, power_loss, send_sigterm, set_disk_fault, start, wait }
-import ../main { request, send, send_bytes, with_collector }
+import server/scenarios {
+  checkpoint, power_loss, run_command, send_sigterm, set_disk_fault, start, wait,
+}
+import ../main { printed, request, send, send_bytes, with_collector }
 import ../packets { cold_start, status }
 
 with scenarios
 
-// ## Stops and crashes
+// ## Starts, stops and crashes
+
+test "a second collector is refused the same data, and the first carries on" {
+  with_collector(() => {
+    send(cold_start(0s))
+    listed = printed("inverters")
+    second = run_command("serve --listen 127.0.0.1:1163 --data data --port 8091")
+    expect second.exit_code == 3 and second.stdout == "" and second.stderr != ""
+    expect printed("inverters") == listed
+
+    send(status(1s))
+    expect printed("inverters").ends_with("traps 2")
+  })
+}
 
 test "a shutdown is prompt" {
   with_collector(() => {

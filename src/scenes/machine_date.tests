@@ -1,6 +1,6 @@
 // What the real main does when the machine's date is set.
 import server/scenarios { checkpoint, kill, move_clock, send_sigterm, start, wait }
-import ../main { at, play, request, send, with_collector }
+import ../main { at, play, printed, request, send, verdicts, with_collector }
 import ../packets { cold_start, status }
 
 with scenarios
@@ -36,6 +36,22 @@ test "a start isn't counted again when the collector takes up a date that was co
   })
 }
 
+test "each corrected date moves the inverter's own times, but not its history or its traps" {
+  with_collector(() => {
+    play([at(1s, cold_start(1s))])
+    for change in [3h, 2h] {
+      move_clock(change)
+      send_sigterm()
+      start([])
+    }
+
+    expect printed("history 10.0.0.7") == "2027-03-01T09:00:00Z  restart 1: cold start"
+    expect printed("traps 10.0.0.7").starts_with("2027-03-01T09:00:01Z  ")
+    expect printed("inverters")
+      == "10.0.0.7         up since 2027-03-01T14:00:00Z  last heard 2027-03-01T14:00:01Z  restarts 1  doubts 0  traps 1"
+  })
+}
+
 test "a duplicate isn't counted, however far the date was set forward before it" {
   (change, is_crash) = (each(59m, 1h, 365 * 24h), each(false, true))
   with_collector(() => {
@@ -51,8 +67,7 @@ test "a duplicate isn't counted, however far the date was set forward before it"
     ])
 
     expect request("history 10.0.0.7") == "2027-03-01T09:00:00Z  restart 1: cold start\nend\n"
-    expect request("traps 10.0.0.7").lines().first_items(4).map(line => line[40..52].trim())
-      == ["first", "doubtful", "in order", "in order"]
+    expect verdicts() == ["first", "doubtful", "in order", "in order"]
   })
 }
 

@@ -1,7 +1,7 @@
 // What the real main makes of one inverter's traps.
 import tasks
 import server/scenarios { kill, power_loss, send_sigterm, start, wait }
-import ../main { at, at_each, play, request, send, send_bytes, with_collector }
+import ../main { at, at_each, play, printed, request, send, send_bytes, verdicts, with_collector }
 import ../packets { cold_start, link_up, status, warm_start }
 
 with scenarios
@@ -83,6 +83,31 @@ test "a doubt becomes a restart if no delay explains it, and otherwise stays" {
       end
 
       """
+  })
+}
+
+test "the listings say what each trap was taken for, however the address is spelled" {
+  with_collector(() => {
+    play([
+      at(0s, status(3600s)),
+      at(60s, status(3660s)),
+      at(61s, status(3660s)),
+      at(62s, status(3650s)),
+      at(100s, status(2s)),
+      at(101s, cold_start(2s)),
+      at(140s, status(1000s)),
+      at(180s, status(1040s)),
+    ])
+
+    expect verdicts().join(", ")
+      == "first, in order, duplicate, late, restart, announcement, doubtful, confirmation"
+    for address in ["10.0.0.7", "::ffff:10.0.0.7"] {
+      expect printed("history {address}") == """
+        2027-03-01T08:00:00Z  started, before its first trap (not counted)
+        2027-03-01T09:01:38Z  restart 1: cold start
+        2027-03-01T09:03:00Z  its timestamp jumped or paused, and ran on from there (not counted)
+        """
+    }
   })
 }
 
@@ -293,6 +318,49 @@ test "a trap from before a restart doesn't withdraw it, though later ones may" {
       """
     up_since = if is_real { "09:01:40" } else { "09:00:05" }
     expect request("inverters").contains("up since 2027-03-01T{up_since}Z")
+  })
+}
+
+test "a withdrawn restart counts again when its timestamp runs on, even after a crash" {
+  with_collector(() => {
+    play(at_each([1s, 101s, 161s], cold_start(1s)) + [at(196s, status(96s))])
+    before = """
+      2027-03-01T09:00:00Z  restart 1: cold start
+      2027-03-01T09:01:40Z  restart 2: cold start
+      2027-03-01T09:02:40Z  {withdrawn}
+      """
+    expect printed("history 10.0.0.7") == before
+
+    kill()
+    start([])
+    play([at(260s, status(100s)), at(300s, status(140s))])
+    expect printed("inverters").contains("up since 2027-03-01T09:02:40Z")
+    expect printed("inverters").contains("restarts 3  doubts 0")
+    expect printed("history 10.0.0.7") == "{before}\n2027-03-01T09:02:40Z  restart 3: cold start"
+  })
+}
+
+test "it takes two traps to withdraw a restart that's been borne out, with a crash between or not" {
+  is_crash = each(true, false)
+  with_collector(() => {
+    play(at_each([1s, 36s], cold_start(1s)))
+    play([at(85s, status(50s)), at(105s, status(70s)), at(125s, status(90s))])
+    play([at(160s, status(160s))])
+    expect printed("inverters").contains("restarts 2  doubts 1")
+
+    if is_crash {
+      kill()
+      start([])
+    }
+
+    play([at(200s, status(200s))])
+    expect verdicts().last() == "correction"
+    expect printed("inverters").contains("restarts 1  doubts 1")
+    expect printed("history 10.0.0.7") == """
+      2027-03-01T09:00:00Z  restart 1: cold start
+      2027-03-01T09:00:35Z  {withdrawn}
+      2027-03-01T09:02:40Z  doubtful: its timestamp doesn't match the time that has passed (not counted)
+      """
   })
 }
 
