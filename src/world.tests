@@ -23,9 +23,18 @@ type Steps = List<Step> where it.size <= 60
 // those with one over a minute, or any.
 type Trouble = calm | early | later | any_trap
 
+fn trap_at(at: Moment, ticks: u32, start: Start?) -> Arrival {
+  Arrival { inverter: "a", at, ticks, start, summary: start?.name else "status" }
+}
+
+// An ordinary trap with 0 looks stuck if the one that arrived before it had 0 too.
+fn looks_stuck(trap: Arrival, previous: read Arrival?) -> Bool {
+  trap.start is none and trap.ticks == 0 and previous?.ticks == 0
+}
+
 data Delivery { arrival: Arrival, run: Int, delay: Duration }
 
-fn Delivery.is_ordinary_zero(self) -> Bool { @arrival.start is none and @arrival.ticks == 0 }
+fn Delivery.sent(self) -> Moment { @arrival.at - @delay }
 
 // `announcement` is none if it was lost.
 data Run { began: Moment, announcement: Start? }
@@ -80,22 +89,45 @@ fn World.send(edit self, start: Start?, fate: Fate) {
 
   for drawn in delays {
     delay = 1ms * (if is_troubled { drawn } else { drawn % 2_000 })
-    summary = start?.name else "status"
-    arrival = Arrival { inverter: "a", at: @now + delay, ticks, start, summary }
-    @deliveries.push(Delivery { arrival, run, delay })
+    @deliveries.push(Delivery { arrival: trap_at(@now + delay, ticks, start), run, delay })
   }
+}
+
+// An ordinary trap arrives now, which that run sent at an earlier time.
+fn World.deliver_late(edit self, run: Int, sent: Moment) {
+  arrival = trap_at(@now, u32(@uptime(run, sent) / 10ms), none)
+  @deliveries.push(Delivery { arrival, run, delay: @now - sent })
+}
+
+// A copy of that trap arrives now.
+fn World.deliver_again(edit self, original: Delivery) {
+  arrival = Arrival { ..original.arrival, at: @now }
+  @deliveries.push(Delivery { arrival, run: original.run, delay: @now - original.sent() })
+}
+
+// The deliveries in the order that they arrive, each with whether it then looks stuck.
+fn World.arrivals(self) -> List<(Delivery, Bool)> {
+  ordered = @deliveries.sorted_by(it => it.arrival.at)
+  List.filled_by(ordered.size, i => {
+    (copy ordered[i], looks_stuck(ordered[i].arrival, ordered.get(i - 1)?.arrival))
+  })
+}
+
+// What's saved once every trap has arrived.
+fn World.recorded(self) -> State {
+  var state = State()
+  for (delivery, _) in @arrivals() { expect state.record(delivery.arrival) }
+
+  state
 }
 
 // The last trap to be sent that doesn't look stuck when it arrives.
 fn World.last_heard(self) -> Delivery {
-  var last = @deliveries[0], was_zero = false
-  for delivery in @arrivals() {
-    is_later = delivery.arrival.at - delivery.delay >= last.arrival.at - last.delay
-    if is_later and delivery.run >= last.run and not (was_zero and delivery.is_ordinary_zero()) {
+  var last = @deliveries[0]
+  for (delivery, is_stuck) in @arrivals() {
+    if delivery.sent() >= last.sent() and delivery.run >= last.run and not is_stuck {
       last = delivery
     }
-
-    was_zero = delivery.arrival.ticks == 0
   }
 
   last
@@ -109,7 +141,7 @@ fn World.wait(edit self, time: Duration) {
   last = @last_heard()
   if last.run < @runs.size - 1 {
     gap = @began() - @runs[last.run].began
-    deadline = max(last.arrival.at - last.delay + (gap * 99 / 100 - 61s) * 490, @now)
+    deadline = max(last.sent() + (gap * 99 / 100 - 61s) * 490, @now)
     if deadline < end and gap >= 90s {
       @now = deadline
       @send(none, :delivered(30_000))
@@ -139,8 +171,6 @@ fn World.take_step(edit self, step: Step) {
   }
 }
 
-fn World.arrivals(self) -> List<Delivery> { @deliveries.sorted_by(it => it.arrival.at) }
-
 // Returns the history as a technician sees it, once it has been checked against the counts.
 fn shown(state: State) -> List<Entry> {
   inverter = state.inverters.get("a") else panic("the inverter has been heard")
@@ -153,6 +183,12 @@ fn shown(state: State) -> List<Entry> {
   entries
 }
 
+fn restart_times(state: State) -> List<Moment> {
+  shown(state).filter(it => it.event is :restart(_)).map(it => it.at)
+}
+
+// ## Traps that come in time
+
 test "each restart that's heard from is counted once, at the right time and as what it was" (
   steps: Steps,
   drift: Drift,
@@ -162,15 +198,12 @@ test "each restart that's heard from is counted once, at the right time and as w
   world = live(steps, drift, trouble, hours_to_rollover, shortest_run: 90s)
 
   // A run's opening is the first of its traps to arrive, unless a later run's has overtaken it.
-  // An ordinary trap with 0 after another 0 opens nothing, and leaves one doubt until the next
-  // does.
+  // A trap that looks stuck opens nothing, and leaves one doubt until the next opening.
   var state = State(), openings = List<Delivery>(), has_rolled_over = false
-  var was_zero = false, heard_runs = Set<Int>(), stuck_after = Map<Int, Moment>()
+  var heard_runs = Set<Int>(), stuck_after = Map<Int, Moment>()
   first_turn = world.uptime(0, world.deliveries[0].arrival.at) / turn
-  for delivery in world.arrivals() {
+  for (delivery, is_stuck) in world.arrivals() {
     expect state.record(delivery.arrival)
-    is_stuck = was_zero and delivery.is_ordinary_zero()
-    was_zero = delivery.arrival.ticks == 0
     if not is_stuck { heard_runs.add(delivery.run) }
     if delivery.run > (openings.last()?.run else 0) {
       if not is_stuck {
@@ -180,7 +213,7 @@ test "each restart that's heard from is counted once, at the right time and as w
       }
     }
 
-    turns = world.uptime(0, delivery.arrival.at - delivery.delay) / turn
+    turns = world.uptime(0, delivery.sent()) / turn
     if openings.is_empty() and turns > first_turn { has_rolled_over = true }
     expect state.inverters.get("a")?.restarts == openings.size
   }
@@ -225,7 +258,7 @@ test "however short the runs are, no restart is invented or withdrawn" (
 ) {
   world = live(steps, drift, trouble, hours_to_rollover, shortest_run: 0s)
   var state = State(), heard_runs = Set.of([0]), announced_runs = Set<Int>(), fooled = 0
-  for delivery in world.arrivals() {
+  for (delivery, _) in world.arrivals() {
     before = state.inverters.get("a")?.restarts else 0
     expect state.record(delivery.arrival)
     restarts = state.inverters.get("a")?.restarts else 0
@@ -258,15 +291,14 @@ test "on a calm network, every start that's announced is counted or doubted" (
   hours_to_rollover: Count,
 ) {
   world = live(steps.flat_map(announced), drift, :calm, hours_to_rollover, shortest_run: 0s)
-  var state = State()
-  for delivery in world.arrivals() { expect state.record(delivery.arrival) }
+  state = world.recorded()
 
   // The traps of two short runs can also get mixed up, and raise a doubt of their own. So each
   // start is looked for by its time.
   entries = shown(state).filter(it => it.event is :restart(_) | :doubt(_))
   for run in 1..world.runs.size {
     announcement = world.deliveries.first_where(it => it.run == run) else panic("it was announced")
-    sent = announcement.arrival.at - announcement.delay
+    sent = announcement.sent()
     expect entries.any(it => world.runs[run].began - 100ms <= it.at <= sent + 2100ms)
   }
 }
@@ -314,19 +346,12 @@ fn World.live_through(edit self, spell: Spell) -> Arrival {
   @now += 100s + (age + 1s * pauses) / 490
   for repeat in spell.repeats {
     @now += repeat.pause.length()
-    original = originals[repeat.choice % originals.size]
-    sent = original.arrival.at - original.delay
-    arrival = Arrival { ..original.arrival, at: @now }
-    @deliveries.push(Delivery { arrival, run: original.run, delay: @now - sent })
+    @deliver_again(originals[repeat.choice % originals.size])
   }
 
   @now += 5m
   @send(none, :delivered(spell.delay))
   @deliveries[@deliveries.size - 1].arrival
-}
-
-fn restart_times(state: State) -> List<Moment> {
-  shown(state).filter(it => it.event is :restart(_)).map(it => it.at)
 }
 
 test "once a timestamp has run through copies, just the real restarts are counted" (
@@ -342,11 +367,9 @@ test "once a timestamp has run through copies, just the real restarts are counte
   // A real restart is in the history from when its run is first heard, by a trap that doesn't look
   // stuck.
   var state = State(), real_restarts = List<Moment>(), before = List<Entry>()
-  var newest = 0, up_since = Moment.epoch(), was_zero = false
-  for delivery in world.arrivals() {
+  var newest = 0, up_since = Moment.epoch()
+  for (delivery, is_stuck) in world.arrivals() {
     expect state.record(delivery.arrival)
-    is_stuck = was_zero and delivery.is_ordinary_zero()
-    was_zero = delivery.arrival.ticks == 0
     if delivery.run > newest and not is_stuck {
       newest = delivery.run
       up_since = delivery.arrival.at - 10ms * delivery.arrival.ticks
@@ -377,12 +400,6 @@ type Row = List<Count> where it.size <= 30
 // Any sooner, and delay and drift could explain a false start for as long as these rows last.
 const quickest_repeat = 36s
 
-fn World.deliver_late(edit self, lateness: Duration) {
-  sent = max(@now - lateness, @began())
-  arrival = beat_at(@now, u32(@uptime(@runs.size - 1, sent) / 10ms), none)
-  @deliveries.push(Delivery { arrival, run: @runs.size - 1, delay: @now - sent })
-}
-
 test "wherever late traps come in a row of copies, they keep no restart counted" (
   pauses: Row,
   stragglers: Stragglers,
@@ -397,13 +414,13 @@ test "wherever late traps come in a row of copies, they keep no restart counted"
   for place in 0..=pauses.size {
     for straggler in stragglers.filter(it => it.place % (pauses.size + 1) == place) {
       world.now += 1s * straggler.pause
-      world.deliver_late(quickest_repeat + 1s * straggler.lateness)
+      sent = world.now - quickest_repeat - 1s * straggler.lateness
+      world.deliver_late(original.run, max(sent, world.began()))
     }
 
     if pauses.get(place) is some(pause) {
       world.now += 1s * pause
-      arrival = Arrival { ..original.arrival, at: world.now }
-      world.deliveries.push(Delivery { ..original, arrival, delay: world.now - world.began() - 1s })
+      world.deliver_again(original)
     }
   }
 
@@ -413,9 +430,7 @@ test "wherever late traps come in a row of copies, they keep no restart counted"
     world.send(none, :delivered(delay))
   }
 
-  var state = State()
-  for delivery in world.arrivals() { expect state.record(delivery.arrival) }
-
+  state = world.recorded()
   began = original.arrival.at - 10ms * original.arrival.ticks
   expect restart_times(state) == [began]
   expect state.inverters.get("a")?.tracker.run.started == began
@@ -449,8 +464,7 @@ test "however late one trap is, the restarts that came after it was sent end up 
   world.now += 31s + 1s * pause
   sent = world.runs[1].began + 1s * sending
   run = if sent < world.runs[2].began { 1 } else { 2 }
-  arrival = beat_at(world.now, u32(world.uptime(run, sent) / 10ms), none)
-  world.deliveries.push(Delivery { arrival, run, delay: world.now - sent })
+  world.deliver_late(run, sent)
 
   // It takes two new traps, and one of these may have the same bytes as the late one.
   for _ in 0..3 {
@@ -458,9 +472,7 @@ test "however late one trap is, the restarts that came after it was sent end up 
     world.send(none, :delivered(0))
   }
 
-  var state = State()
-  for delivery in world.arrivals() { expect state.record(delivery.arrival) }
-
+  state = world.recorded()
   expect restart_times(state) == starts
 
   // Until the last restart is borne out, a trap of the first run's can look just like the second
@@ -474,19 +486,15 @@ test "however late one trap is, the restarts that came after it was sent end up 
 
 data Beat { pause: Pause, start: Start? }
 
-fn beat_at(at: Moment, ticks: u32, start: Start?) -> Arrival {
-  Arrival { inverter: "a", at, ticks, start, summary: start?.name else "status" }
-}
-
 test "an inverter that's stuck at 0 gets a restart for each start trap, and one doubt after it" (
   beats: List<Beat>,
 ) {
   var state = State(), now = Moment.from_seconds(1_800_000_000)
   var restarts: List<Moment> = [now], doubts = List<Moment>(), was_start = true
-  expect state.record(beat_at(now, 0, :cold))
+  expect state.record(trap_at(now, 0, :cold))
   for beat in beats {
     now += 31s + beat.pause.length()
-    expect state.record(beat_at(now, 0, beat.start))
+    expect state.record(trap_at(now, 0, beat.start))
     if beat.start is not none { restarts.push(now) } else if was_start { doubts.push(now) }
     was_start = beat.start is not none
   }
@@ -499,18 +507,18 @@ test "an inverter that's stuck at 0 gets a restart for each start trap, and one 
 test "whatever came before, an ordinary trap with 0 after another 0 adds no restart" (
   traps: List<(Beat, u32?)>,
 ) {
-  var state = State(), now = Moment.from_seconds(1_800_000_000), was_zero = false
+  var state = State(), now = Moment.from_seconds(1_800_000_000), previous: Arrival? = none
   var restarts = List<Moment>(), dates = List<Moment>()
   for (beat, timestamp) in traps {
     now += beat.pause.length()
-    ticks = timestamp else 0
-    expect state.record(beat_at(now, ticks, beat.start))
-    if was_zero and ticks == 0 and beat.start is none {
+    trap = trap_at(now, timestamp else 0, beat.start)
+    expect state.record(trap)
+    if looks_stuck(trap, previous) {
       expect restart_times(state) == restarts
       expect shown(state).map(it => it.at).first_items(dates.size) == dates
     }
 
-    was_zero = ticks == 0
+    previous = trap
     restarts = restart_times(state)
     dates = shown(state).map(it => it.at)
   }
