@@ -101,12 +101,13 @@ fn decode_value(element: ber.Element) -> Value {
   claim fails == element.is_constructed()
 
   if element.is_constructed() { fail ber.Malformed.unexpected_tag }
-  known = known_value(element.tag, element.content) catch _ { none }
-  known else :unknown(concat([[element.tag], element.rest_of_tag]), element.content)
+  known_value(element.tag, element.content) catch _ {
+    :unknown(concat([[element.tag], element.rest_of_tag]), element.content)
+  }
 }
 
-// Fails if the type doesn't allow these contents.
-fn known_value(tag: u8, content: [u8]) -> Value? {
+// Fails if the type is unknown, or doesn't allow these contents.
+fn known_value(tag: u8, content: [u8]) -> Value {
   match tag {
     ber.integer_tag => :integer(ber.integer(content))
     ber.octets_tag => :octets(content)
@@ -117,7 +118,7 @@ fn known_value(tag: u8, content: [u8]) -> Value? {
     trap.gauge_tag => :gauge(ber.unsigned(content))
     trap.time_ticks_tag => :time_ticks(ber.unsigned(content))
     trap.opaque_tag => :opaque(content)
-    else => none
+    else => fail ber.Malformed.unexpected_tag
   }
 }
 
