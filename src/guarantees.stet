@@ -1,6 +1,8 @@
 // What the tracker's verdicts mean in the real world. These proofs describe an inverter and a
-// network from scratch, with their own numbers, and call nothing of the code's but `judge`,
-// `begin`, `observe` and `run_at`. All times are in microseconds.
+// network from scratch, with their own numbers. They run the tracker by `begin`, `judge` and
+// `observe`, and read it by its fields, `run_at`, `open_doubt` and `Outcome.withdraws`. Two of them
+// also name `Counter.lag`, but only in a step and not in what they claim. All times are in
+// microseconds.
 import ./timing { Sighting }
 import ./tracker { Outcome, Run, Tracker }
 

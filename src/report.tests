@@ -1,5 +1,5 @@
-// Compares the report's lines with those of a slow model, which is written from the ticket's words
-// and shares no code with it.
+// Compares the report's lines with those of a slow model, which follows README.md's description of
+// a report and shares no code with the real one.
 import random
 import time
 import ./history { Event }

@@ -5,12 +5,8 @@ import sha256
 import server/saved_state
 import server/store
 import ./history { Entry, Event }
-import ./timing { Sighting, Start }
+import ./timing { Sighting, Start, copy_window }
 import ./tracker { Outcome, Tracker, Verdict }
-
-// An inverter may send the very same bytes each time it starts, so a trap only counts as a copy of
-// one that arrived this recently.
-const copy_window = 1h
 
 // These quotas limit what a flood of forged traps can add, though not to the history.
 pub data Quotas { inverters: Size = 10_000, traps_per_inverter: Size = 1_000 }

@@ -1,4 +1,5 @@
-// Compares a trap's timestamp with the time that it arrived. All of the tolerances are here.
+// Compares a trap's timestamp with the time that it arrived. All of the tolerances that a trap is
+// judged by are here.
 must not panic
 
 // The longest that the network is expected to hold a trap.
@@ -9,6 +10,10 @@ pub const jitter = 2s
 
 // A start trap that's sent later than this after the counter's zero doesn't announce that start.
 const announcement_window = 10m
+
+// An inverter may send the very same bytes each time it starts, so a trap only counts as a copy of
+// one that arrived this recently.
+pub const copy_window = 1h
 
 // The counter has 32 bits, so it rolls over after about 497 days.
 const counter_period: Duration = 10ms * (1 << 32)
