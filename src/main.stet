@@ -10,9 +10,9 @@ import server/saved_state_disk
 import ./arrival_clock { ArrivalClock }
 import ./ask
 import ./intake { Backlog, Discards, Inbox }
+import ./option_words { ListingOptions, with_zone }
 import ./period { PeriodOptions }
 import ./review
-import ./site_zone { ZoneOption }
 import ./state { database }
 
 // Collects SNMPv1 traps from solar inverters, and shows when each one restarted.
@@ -24,10 +24,11 @@ data Options {
 Options is cli.Cli { command as "COMMAND" }
 
 type Command =
-  | serve(ServeOptions)  // collect traps
-  | inverters(ZoneOption)  // list the inverters, with how often each has restarted
-  | history(address: addr.Addr, ZoneOption)  // list an inverter's restarts, and the doubtful cases
-  | traps(address: addr.Addr, ZoneOption)  // list an inverter's latest traps
+  | serve(ServeOptions)        // collect traps
+  | inverters(ListingOptions)  // list the inverters, with how often each has restarted
+  // list an inverter's restarts, and the doubtful cases
+  | history(address: addr.Addr, ListingOptions)
+  | traps(address: addr.Addr, ListingOptions)  // list an inverter's latest traps
   | report(PeriodOptions)  // sum up the whole site's restarts and doubts for a period
   | discarded  // count the datagrams that weren't kept, since the collector started
 
@@ -73,9 +74,9 @@ fn main() -> u8 {
       serve(options, port)
       0
     }
-    :inverters(zone) => ask.run(port, zone.added_to("inverters"))
-    :history(address, zone) => ask.run(port, zone.added_to("history {address}"))
-    :traps(address, zone) => ask.run(port, zone.added_to("traps {address}"))
+    :inverters(options) => ask.run(port, with_zone("inverters", options.zone))
+    :history(address, options) => ask.run(port, with_zone("history {address}", options.zone))
+    :traps(address, options) => ask.run(port, with_zone("traps {address}", options.zone))
     :report(options) => {
       // A bad period is a bad option, whether or not there's a collector to ask.
       _ = options.period() catch e { return cli.report(cli.invalid("collector", e.message)) }

@@ -2,6 +2,7 @@
 import cli
 import time
 import zone
+import ./option_words { with_zone, zone_option }
 import ./site_zone { SiteTime, SiteZone }
 
 // The hours go by the zone's clock, or by UTC if there's no zone.
@@ -45,7 +46,7 @@ pub data PeriodOptions {
 }
 
 pub PeriodOptions is cli.Cli {
-  from as "FROM", to as "TO", hours as "--hours HH:MM-HH:MM", zone as "--zone NAME"
+  from as "FROM", to as "TO", hours as "--hours HH:MM-HH:MM", zone as zone_option
 }
 
 pub table BadPeriod | message: LogLine {
@@ -62,17 +63,15 @@ pub fn PeriodOptions.period(self) -> Period {
   Period { from, to, hours: @hours, zone: @zone }
 }
 
-// The review port takes a period in the same words as the command line.
 pub fn PeriodOptions.words(self) -> Text {
   var words = "{@from}"
   if @to is some(to) { words.add(" {to}") }
   if @hours is some(hours) { words.add(" --hours {hours}") }
-  if @zone is some(zone) { words.add(" --zone {zone}") }
-  words
+  with_zone(words, @zone)
 }
 
 pub fn from_words(words: [Str]) -> Period? {
-  cli.parse<PeriodOptions>("report", words).period() catch _ { none }
+  (try option_words.parse<PeriodOptions>(words)).period() catch _ { none }
 }
 
 pub type WrittenTime = day(time.Date) | local(SiteTime) | utc(time.UnixSeconds)

@@ -10,6 +10,7 @@ import server/saved_state
 import server/store
 import ./history { Entry }
 import ./intake { Discards }
+import ./option_words { ListingOptions }
 import ./period { Period }
 import ./report { Activity, Report }
 import ./show
@@ -72,7 +73,7 @@ fn respond(edit connection: listener.Connection, request: Str) {
 }
 
 fn read_zone(words: [Str]) -> SiteZone? {
-  (site_zone.from_words(words) else fail Refusal.unknown_request).zone
+  (option_words.parse<ListingOptions>(words) else fail Refusal.unknown_request).zone
 }
 
 // Returns the address as it's spelled in the tables.

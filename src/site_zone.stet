@@ -1,6 +1,5 @@
 // The site's time zone, as --zone names it. The rules are built into the program, so nothing
 // depends on the machine's own zone or its files.
-import cli
 import time
 import tzdata
 import zone { LocalTime, Zone }
@@ -92,19 +91,4 @@ pub fn SiteZone.first_showing(self, shown: LocalTime) -> Moment? {
 pub fn SiteZone.start_of_day(self, date: time.Date) -> Moment? {
   start = @rules.start_of_day(date)
   if @rules.to_local(start).date == date { start } else { none }
-}
-
-pub data ZoneOption {
-  zone: SiteZone?,  // show times by this zone's clock, such as Europe/Berlin, and not in UTC
-}
-
-pub ZoneOption is cli.Cli { zone as "--zone NAME" }
-
-// The review port takes the option in the same words as the command line.
-pub fn ZoneOption.added_to(self, request: Str) -> Text {
-  if @zone is some(zone) { "{request} --zone {zone}" } else { request }
-}
-
-pub fn from_words(words: [Str]) -> ZoneOption? {
-  cli.parse<ZoneOption>("collector", words) catch _ { none }
 }
