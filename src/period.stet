@@ -1,7 +1,6 @@
 // The times that a report takes in, and how a technician writes them.
 import cli
 import time
-import zone
 import ./option_words { with_zone, zone_option }
 import ./site_zone { SiteTime, SiteZone }
 
@@ -97,7 +96,7 @@ pub WrittenTime is Shown {
     match self {
       :day(date) => "{date}"
       :local(local) => "{local}"
-      :utc(second) => zone.format("%FT%TZ", second.moment())
+      :utc(second) => site_zone.write_utc(second.moment())
     }
   }
 }

@@ -1,4 +1,5 @@
 import tzdata
+import zone
 
 fn parsed(words: Str) -> Period? { from_words(words.words().list()) }
 

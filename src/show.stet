@@ -1,5 +1,4 @@
 // The text of the listings.
-import time
 import ./history { Entry }
 import ./report { Activity, Group, Report, inverters_of }
 import ./site_zone { SiteZone }
@@ -8,8 +7,7 @@ import ./tracker { Verdict }
 
 // Times are only good to about a second, so they're shown without a fraction.
 fn date(moment: Moment, zone: SiteZone?) -> Text {
-  if zone is some(local) { return "{local.time_at(moment)}" }
-  "{time.format(moment.round_down(1s)).cut('.').0}Z"
+  if zone is some(local) { "{local.time_at(moment)}" } else { site_zone.write_utc(moment) }
 }
 
 // As in "3d 04:05:06.78".

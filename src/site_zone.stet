@@ -16,6 +16,9 @@ pub SiteZone is FromText {
   fn read(text: Str) -> SiteZone? { SiteZone { name: text, rules: try tzdata.load(text) } }
 }
 
+// As in 2027-03-01T09:00:00Z. That's how a time is written without a zone.
+pub fn write_utc(moment: Moment) -> Text { "{time.format(moment.round_down(1s)).cut('.').0}Z" }
+
 // A time by the site's clock, and perhaps how many seconds that clock is then ahead of UTC.
 pub data SiteTime { shown: LocalTime, offset: zone.OffsetSeconds? }
 
