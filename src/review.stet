@@ -101,10 +101,19 @@ fn list_inverters(edit connection: listener.Connection, snapshot: State, zone: S
   }
 }
 
-fn read_entries(snapshot: Frozen<State>, address: Str, start: Int) -> List<Entry> {
-  store.read_state(copy snapshot, state => {
-    state.history.all().under(address).from((address, start)).limit(entries_per_read).values()
-  })
+// Passes on an inverter's history, oldest first. That's its saved entries, a page at a time, and
+// then any open doubt, for which the Bool is true.
+fn read_history<E>(snapshot: Frozen<State>, address: Str, on_page: fn([Entry], Bool) fails E) {
+  inverter = snapshot.inverters.get(address) else panic("the inverter is known")
+  for start in 0..inverter.entries by entries_per_read {
+    page = store.read_state(copy snapshot, state => {
+      state.history.all().under(address).from((address, start)).limit(entries_per_read).values()
+    })
+
+    on_page(page, false)
+  }
+
+  if inverter.tracker.open_doubt() is some(doubt) { on_page([doubt], true) }
 }
 
 fn list_history(
@@ -113,18 +122,13 @@ fn list_history(
   address: Str,
   zone: SiteZone?,
 ) {
-  inverter = snapshot.inverters.get(address) else panic("the inverter is known")
   var restarts = 0
-  for start in 0..inverter.entries by entries_per_read {
-    for entry in read_entries(snapshot, address, start) {
+  read_history(snapshot, address, (entries, is_open) => {
+    for entry in entries {
       if entry.event is :restart(_) { restarts += 1 }
-      connection.send("{show.entry_line(entry, restarts, zone)}\n")
+      connection.send("{show.entry_line(entry, restarts, is_open, zone)}\n")
     }
-  }
-
-  if inverter.tracker.open_doubt() is some(doubt) {
-    connection.send("{show.open_doubt_line(doubt, zone)}\n")
-  }
+  })
 }
 
 fn list_traps(
@@ -164,11 +168,10 @@ fn send_report(edit connection: listener.Connection, snapshot: Frozen<State>, pe
 fn read_activity(snapshot: Frozen<State>, address: Str, period: Period) -> Activity {
   inverter = snapshot.inverters.get(address) else panic("its key is in the snapshot")
   var activity = Activity { address, heard: inverter.heard }
-  for start in 0..inverter.entries by entries_per_read {
+  read_history(snapshot, address, (entries, _) => {
+    activity.take_in(entries, period)
     if not tasks.yield_now() { fail listener.EndReason.aborted }
-    activity.take_in(read_entries(snapshot, address, start), period)
-  }
+  })
 
-  if inverter.tracker.open_doubt() is some(doubt) { activity.take_in([doubt], period) }
   activity
 }

@@ -29,8 +29,9 @@ pub fn inverter_line(address: Str, inverter: Inverter, zone: SiteZone?) -> Text 
   about(address, "up since {started}  last heard {date(inverter.heard, zone)}  {counts}")
 }
 
-// `restarts` counts the restarts up to this entry, and including it.
-pub fn entry_line(entry: Entry, restarts: Int, zone: SiteZone?) -> Text {
+// `restarts` counts the restarts up to this entry, and including it. `is_open` is for a doubt that
+// isn't in the saved history yet.
+pub fn entry_line(entry: Entry, restarts: Int, is_open: Bool, zone: SiteZone?) -> Text {
   what = match entry.event {
     :already_running => "started, before its first trap (not counted)"
     :restart(some(start)) => "restart {restarts}: {start.name} start"
@@ -41,11 +42,8 @@ pub fn entry_line(entry: Entry, restarts: Int, zone: SiteZone?) -> Text {
     :doubt(doubt) => "doubtful: {doubt.message} (not counted)"
   }
 
-  "{date(entry.at, zone)}  {what}"
-}
-
-pub fn open_doubt_line(entry: Entry, zone: SiteZone?) -> Text {
-  "{entry_line(entry, 0, zone)}; later traps may settle this"
+  note = if is_open { "; later traps may settle this" } else { "" }
+  "{date(entry.at, zone)}  {what}{note}"
 }
 
 table label(verdict: Verdict) -> Str {
