@@ -16,10 +16,8 @@ const inbox_size = 4_096
 const inbox_bytes = 2 << 20
 const batch_size = 128
 
-// The clock's lag is looked at this often when no traps come, and saved if it has changed this
-// much.
-const lag_check_period = 10s
-const lag_precision = 1s
+// The machine's date is checked this often when no traps come.
+const date_check_period = 10s
 
 pub data Datagram { sender: addr.Addr, arrived: Moment, bytes: List<u8> }
 
@@ -53,15 +51,6 @@ pub data Tally { counts: Map<Text, Int> = Map() }
 fn Tally.add(edit self, reason: Str, count: Size) { @counts.get_or_insert(reason, 0) += count }
 
 fn Tally.lines(self) -> List<Text> { @counts.map((reason, count) => "{count}  {reason}") }
-
-// Takes up the machine's date, which may have been set forward while the collector last ran.
-pub fn start_clock() -> ArrivalClock {
-  if database.state().clock_lag > 0s {
-    database.change(rules.no_caller(), (state, tx) => state.catch_up(tx.now))
-  }
-
-  ArrivalClock(database.state().last_arrival())
-}
 
 // Runs until it's canceled.
 pub fn receive(socket: net.Socket, started_clock: ArrivalClock) {
@@ -98,8 +87,8 @@ pub fn finish() { queue.close(inbox) }
 
 pub fn save(clock: ArrivalClock) {
   loop {
-    next = tasks.limit_waits(lag_check_period, () => queue.pop_many(inbox, batch_size))
-    save_lag(clock.lag())
+    next = tasks.limit_waits(date_check_period, () => queue.pop_many(inbox, batch_size))
+    clock.save_pending_correction()
     if next is :ok(datagrams) {
       arrivals = datagrams.filter_map(datagram => decode(datagram))
       if not arrivals.is_empty() { save_batch(arrivals) }
@@ -107,14 +96,6 @@ pub fn save(clock: ArrivalClock) {
     }
 
     if next is :done or tasks.is_canceled() { return }
-  }
-}
-
-// If this fails, the next call tries again.
-fn save_lag(lag: Duration) {
-  if (lag - database.state().clock_lag).abs() <= lag_precision { return }
-  database.change(rules.no_caller(), (state, _) => state.set_clock_lag(lag)) catch e {
-    Log.line("the change to this machine's clock may not have been saved: {e}")
   }
 }
 

@@ -43,7 +43,7 @@ fn serve(options: ServeOptions, review_port: net.Port) {
     socket = net.listen_udp(options.listen.host, options.listen.port)
     with Inbox = intake.new_inbox(), Backlog = intake.Budget {}, Discards = intake.Tally {} {
       database.upkeep().run(() => {
-        clock = intake.start_clock()
+        clock = arrival_clock.start()
         _ = tasks.all(() => listen(socket, review_port, clock), () => intake.save(clock))
       })
     }

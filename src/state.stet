@@ -32,14 +32,15 @@ inline fn Inverter.tally(edit self, event: Event, change: Int) {
   }
 }
 
-// `gained` is what the state's was when it arrived.
 pub data StoredTrap {
   arrived: Moment,
   ticks: u32,
   summary: Text,
   verdict: Verdict,
-  gained: Duration = 0s,
+  corrected_before: Duration = 0s,  // the state's total_correction when it arrived
 }
+
+pub StoredTrap is store.Row { corrected_before as "gained" }
 
 // An inverter's address, and a number that counts from 0.
 pub type RowKey = (Text, Int)
@@ -60,11 +61,14 @@ pub type State {
   pub readonly inverters: store.Table<Text, Inverter> = store.Table(),
   pub readonly history: store.Table<RowKey, Entry, store.OnDisk> = store.Table(),
   pub readonly traps: store.Table<RowKey, StoredTrap, store.OnDisk, TrapIndexes> = store.Table(),
-  pub readonly clock_lag: Duration = 0s,  // how far arrival times are behind the machine's clock
-  pub readonly gained: Duration = 0s,     // how far they've ever been moved forward, to catch up
+  // arrival_clock.stet explains corrections of the date.
+  pub readonly pending_correction: Duration = 0s,  // the one that the next start will take up
+  pub readonly total_correction: Duration = 0s,    // the sum of all that have been taken up
 }
 
-pub State is store.Tables
+pub State is store.Tables {
+  pending_correction as "clock_lag", total_correction as "gained"
+}
 
 pub const database = saved_state.Database<State>.new()
 
@@ -91,20 +95,27 @@ pub State is saved_state.Stored {
 
 pub fn State.last_arrival(self) -> Moment? { @inverters.all().map(row => row.value().heard).max() }
 
-pub fn State.set_clock_lag(edit self, lag: Duration) { @clock_lag = lag }
+pub fn State.set_pending_correction(edit self, correction: Duration) {
+  @pending_correction = correction
+}
 
-// Arrival times are about to go on from this date, and so make up their lag. The inverters' times
-// move up with them, or it would seem that time had passed which no inverter had counted.
+// Takes up the pending correction, as arrival times are about to go on from this date. If the date
+// has since been set back, it only takes up as much as there's room for.
 pub fn State.catch_up(edit self, date: Moment) {
   claim if (old self).is_valid() { @is_valid() }
   claim identical(@history, old @history)
 
-  gain = (date - (@last_arrival() else date)).clamp(0s, max(@clock_lag, 0s))
-  @clock_lag = 0s
-  @gained += gain
+  correction = (date - (@last_arrival() else date)).clamp(0s, max(@pending_correction, 0s))
+  @pending_correction = 0s
+  @total_correction += correction
   for address in @inverters.all().keys() {
     was = @inverters.get(address) else panic("its key is in the table")
-    moved = Inverter { ..was, tracker: was.tracker.later_by(gain), heard: was.heard + gain }
+    moved = Inverter {
+      ..was,
+      tracker: was.tracker.later_by(correction),
+      heard: was.heard + correction,
+    }
+
     @inverters.put(address, moved)
   }
 }
@@ -136,7 +147,14 @@ pub inline fn State.record(edit self, arrival: Arrival, quotas: Quotas = Quotas 
   var inverter = observed
   write(edit @history, address, edit inverter, outcome)
 
-  trap = StoredTrap { arrived: at, ticks, summary, verdict: outcome.verdict, gained: @gained }
+  trap = StoredTrap {
+    arrived: at,
+    ticks,
+    summary,
+    verdict: outcome.verdict,
+    corrected_before: @total_correction,
+  }
+
   @traps.insert((address, inverter.traps), trap)
   if inverter.traps >= quotas.traps_per_inverter {
     @traps.remove((address, inverter.traps - quotas.traps_per_inverter))
@@ -167,10 +185,14 @@ fn State.sighting_of(self, arrival: Arrival) -> Sighting {
   Arrival { inverter: address, at, ticks, start, summary } = arrival
   key = (address, digest(ticks, summary))
   latest = @traps.all_with_key(it => it.contents, key).reversed().limit(1).values()
-  is_copy = latest.any(trap => at - trap.arrived - (@gained - trap.gained) <= copy_window)
+  is_copy = latest.any(trap => @age_of(trap, at) <= copy_window)
   is_old_copy = not is_copy and not latest.is_empty()
   is_stuck = start is none and ticks == 0 and @last_ticks(address) == 0
   Sighting { arrived: at, ticks, start, is_copy, is_old_copy, is_stuck }
+}
+
+fn State.age_of(self, trap: StoredTrap, now: Moment) -> Duration {
+  timing.time_passed(trap.arrived, now, corrected_since: @total_correction - trap.corrected_before)
 }
 
 // The timestamp of the inverter's latest trap, whatever that was taken for.

@@ -98,13 +98,13 @@ test "after catching up, a doubt is still confirmed and a false restart still wi
     expect state.record(trap)
   }
 
-  state.set_clock_lag(2h)
+  state.set_pending_correction(2h)
   state.catch_up(Moment.from_seconds(3_610) + 2h)
   for trap in [Arrival { ..arrival("a", 3_661), ticks: 36_000 }, arrival("b", 3_661)] {
     expect state.record(Arrival { ..trap, at: trap.at + 2h })
   }
 
-  expect state.clock_lag == 0s
+  expect state.pending_correction == 0s
   expect state.history.all().values().map(it => it.event)
     == [:already_running, :restart(none), :already_running, :withdrawn]
 }
@@ -135,18 +135,18 @@ table Timestamp | ticks: u32 {
 
 test "correcting the date makes no difference to what any trap is taken for" (moves: List<Moves>) {
   var steady = State {}, corrected = State {}
-  var now = Moment.from_seconds(1_800_000_000), gained = 0s
+  var now = Moment.from_seconds(1_800_000_000), ahead = 0s
   for Moves { pause, correction, timestamp, start } in moves {
     if correction is some(it) {
-      gained += it.size
-      corrected.set_clock_lag(it.size)
-      corrected.catch_up(now + gained)
+      ahead += it.size
+      corrected.set_pending_correction(it.size)
+      corrected.catch_up(now + ahead)
     }
 
     now += pause.length
     summary = start?.name else "status"
     trap = Arrival { inverter: "a", at: now, ticks: timestamp.ticks, start, summary }
-    expect steady.record(trap) and corrected.record(Arrival { ..trap, at: now + gained })
+    expect steady.record(trap) and corrected.record(Arrival { ..trap, at: now + ahead })
   }
 
   expect corrected.traps.all().values().map(it => it.verdict)
@@ -159,7 +159,7 @@ test "catching up doesn't make a doubt seem to have lasted" {
   var state = State {}
   expect state.record(arrival("a", 3_600))
   expect state.record(Arrival { ..arrival("a", 3_601), ticks: 30_000 })
-  state.set_clock_lag(1m)
+  state.set_pending_correction(1m)
   state.catch_up(Moment.from_seconds(3_665))
   expect state.record(Arrival { ..arrival("a", 3_671), ticks: 31_000 })
   expect state.inverters.get("a")?.restarts == 0
@@ -168,7 +168,7 @@ test "catching up doesn't make a doubt seem to have lasted" {
 test "catching up stops at the date, if that has since been set back" {
   var state = State {}
   expect state.record(arrival("a", 60))
-  state.set_clock_lag(2h)
+  state.set_pending_correction(2h)
   date = Moment.from_seconds(each(0, 60, 600))
   state.catch_up(date)
   expect state.last_arrival() == max(date, Moment.from_seconds(60))

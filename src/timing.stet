@@ -22,6 +22,12 @@ const counter_period: Duration = 10ms * (1 << 32)
 // for each 999 that it counts. The constant part covers rounding, and drift during a delay.
 pub fn drift(elapsed: Duration) -> Duration { elapsed.abs() / 999 + 100ms }
 
+// The time that has really passed since a date that's shown, such as a kept trap's. Such a date
+// stays as it is when arrival times are moved forward, as arrival_clock.stet explains.
+pub fn time_passed(since: Moment, now: Moment, corrected_since: Duration) -> Duration {
+  now - since - corrected_since
+}
+
 pub type Start = cold | warm
 
 // What matters about a trap for telling whether its inverter restarted.
@@ -75,8 +81,8 @@ pub data Counter { heard: Moment, ticks: u32 }
 
 pub fn Sighting.counter(self) -> Counter { Counter { heard: @arrived, ticks: @ticks } }
 
-pub fn Counter.later_by(self, gain: Duration) -> Counter {
-  Counter { ..self, heard: @heard + gain }
+pub fn Counter.later_by(self, correction: Duration) -> Counter {
+  Counter { ..self, heard: @heard + correction }
 }
 
 // How far a trap's timestamp is behind what the counter should read by now. It's negative if the

@@ -44,9 +44,11 @@ pub data Rival {
   run: Run,
   doubt: Doubt,
   since: Moment,
-  replaced: Unsettled?,   // the first doubt, if other rivals came before this one
-  gained: Duration = 0s,  // how far the clock has been moved forward after `since`
+  replaced: Unsettled?,            // the first doubt, if other rivals came before this one
+  corrected_since: Duration = 0s,  // the corrections of the date that were taken up after `since`
 }
+
+pub Rival is store.Row { corrected_since as "gained" }
 
 pub data Unsettled { since: Moment, doubt: Doubt }
 
@@ -138,26 +140,26 @@ fn run_of(trap: Sighting) -> Run {
   Run { started: trap.zero(), announcement, counter: trap.counter(), may_be_stale: true }
 }
 
-// Moves its runs onto a clock that's this much further on. What the history shows keeps its dates.
-pub fn Tracker.later_by(self, gain: Duration) -> Tracker {
+// Moves its runs forward by a correction of the date. What the history shows keeps its dates.
+pub fn Tracker.later_by(self, correction: Duration) -> Tracker {
   claim result.latest == @latest and result.open_doubt() == @open_doubt()
   claim result.earlier.size == @earlier.size
 
   Tracker {
     ..self,
-    run: @run.later_by(gain),
-    rival: @rival.map(rival => rival.later_by(gain)),
-    earlier: @earlier.map(run => run.later_by(gain)),
-    withdrawn: @withdrawn.map(run => run.later_by(gain)),
+    run: @run.later_by(correction),
+    rival: @rival.map(rival => rival.later_by(correction)),
+    earlier: @earlier.map(run => run.later_by(correction)),
+    withdrawn: @withdrawn.map(run => run.later_by(correction)),
   }
 }
 
-fn Rival.later_by(self, gain: Duration) -> Rival {
-  Rival { ..self, run: @run.later_by(gain), gained: @gained + gain }
+fn Rival.later_by(self, correction: Duration) -> Rival {
+  Rival { ..self, run: @run.later_by(correction), corrected_since: @corrected_since + correction }
 }
 
-fn Run.later_by(self, gain: Duration) -> Run {
-  Run { ..self, started: @started + gain, counter: @counter.later_by(gain) }
+fn Run.later_by(self, correction: Duration) -> Run {
+  Run { ..self, started: @started + correction, counter: @counter.later_by(correction) }
 }
 
 // ## Judging a trap
@@ -293,7 +295,7 @@ fn Tracker.judge_by_rival(self, trap: Sighting) -> Verdict? {
 
   // Traps that were held up together agree with each other too. So a rival has to keep running for
   // longer than a delay can last.
-  age = trap.arrived - rival.since - rival.gained
+  age = timing.time_passed(rival.since, trap.arrived, rival.corrected_since)
   has_lasted = age > max_delay and rival.run.counter.advance(trap) > 0s
   if not has_lasted { return :doubtful(rival.doubt) }
   if rival.doubt is :off_pace { return :confirms_jump }
