@@ -1,18 +1,11 @@
 // Follows one inverter from trap to trap, and decides when it restarted.
 must not panic
 
+part withdrawal
+
 import server/store
 import ./history { Doubt, Entry, Event }
 import ./timing { Counter, Sighting, Start, jitter, max_delay }
-
-// How many runs before the current one are remembered, and so how many restarts in a row can be
-// withdrawn. Without a bound, a boot loop would make each of its traps slower to save than the
-// last.
-pub const max_earlier_runs = 32
-
-// How many new traps it takes to bear out a run. A late trap whose original was lost looks new too,
-// so fewer than this never keep a false restart counted.
-const backers_needed = 3
 
 // What a trap turned out to be.
 pub type Verdict =
@@ -220,50 +213,6 @@ fn Run.may_hide_a_reset_in(self, trap: Sighting) -> Bool {
     and not trap.may_follow_a_rollover(@started)
 }
 
-fn Tracker.shows_a_false_restart(self, trap: Sighting) -> Bool {
-  claim result == any back in 0..@earlier.size { @is_false_restart(back, trap) }
-
-  for back in 0..@earlier.size {
-    if @is_false_restart(back, trap) { return true }
-  }
-
-  false
-}
-
-// A very late trap from a still older run can speak against a real restart. So one that's been
-// borne out only loses a backer to the first trap that does, and is withdrawn by the second.
-fn Tracker.is_false_restart(self, back: Size, trap: Sighting) -> Bool {
-  require back < @earlier.size
-
-  run = @run_at(back)
-  @is_contradicted(back, trap) and (run.may_be_stale or run.backers < backers_needed)
-}
-
-// A trap that's held up for longer than max_delay can pass for a restart. It's found out when a
-// trap from an earlier counter shows that it ran on, well after it should have stopped.
-// Fitting that counter isn't enough, since days of drift let it fit a late trap of this run's too.
-fn Tracker.is_contradicted(self, back: Size, trap: Sighting) -> Bool {
-  require back < @earlier.size
-
-  run = @run_at(back)
-  trap.surely_began_before(min(run.started, @run.started))
-    and not run.may_have_overtaken(trap)
-    and (run.may_be_stale or not run.counter.fits(trap, max_delay))
-    and @earlier[back..].any(older => older.ran_past(run.started, trap))
-}
-
-// Whether the trap could be from this run, and was then surely sent after that moment.
-fn Run.ran_past(self, moment: Moment, trap: Sighting) -> Bool {
-  @may_have_sent(trap) and @counter.surely_sent_after(trap, moment)
-}
-
-// If the run's newest trap was a late one, a prompt trap is too early for its counter, but still
-// fits its start.
-fn Run.may_have_sent(self, trap: Sighting) -> Bool {
-  @counter.fits(trap, max_delay)
-    or (@counter.lag(trap) < 0s and Counter { heard: @started, ticks: 0 }.fits(trap, max_delay))
-}
-
 fn Run.is_announced_by(self, trap: Sighting) -> Bool {
   trap.is_announcement() and @announcement is none and @counter.fits(trap, max_delay)
 }
@@ -332,13 +281,6 @@ fn Tracker.judge_stray(self, trap: Sighting) -> Verdict {
   }
 
   if @run.may_have_overtaken(trap) { :late } else { :doubtful(:off_pace) }
-}
-
-// The run that was just withdrawn, if the trap goes on from it. As a rival it can count again,
-// since the trap that withdrew it may only have been a late one.
-fn Tracker.resumed_run(self, trap: Sighting) -> Run? {
-  run = try @withdrawn
-  if run.counter.fits(trap, max_delay) { run.after(trap) } else { none }
 }
 
 // If this run's first trap hadn't overtaken it, the trap would have been a restart. It's too late
@@ -464,13 +406,6 @@ pub fn Tracker.observe(edit self, trap: Sighting) -> Outcome {
   outcome
 }
 
-// Takes a backer from a run that's borne out, so that the next such trap can withdraw it.
-fn Tracker.weigh_against_run(edit self, trap: Sighting) {
-  if @run.backers == backers_needed and not @earlier.is_empty() and @is_contradicted(0, trap) {
-    @run.backers -= 1
-  }
-}
-
 // A new warm start of that kind leaves this doubt whatever else its timestamp shows.
 fn Tracker.doubt_start_without_reset(edit self, trap: Sighting, edit outcome: Outcome) {
   if outcome.verdict is :doubtful(:start_without_reset)
@@ -487,39 +422,6 @@ fn Tracker.restart(edit self, run: Run, edit outcome: Outcome) {
   @earlier.truncate(max_earlier_runs)
   @run = run
   @withdrawn = none
-}
-
-// A run that has been borne out really did end the ones before it.
-fn Tracker.forget_ended_runs(edit self) {
-  if not @run.may_be_stale { @earlier.clear() }
-}
-
-// Returns what becomes of each start that could be withdrawn. The current one may stand though some
-// before it don't, since a real restart can overtake the trap.
-fn Tracker.withdraw_false_restarts(edit self, trap: Sighting) -> List<Event?> {
-  claim result.size == old @earlier.size and @latest == old @latest and @rival == old @rival
-  claim every back in 0..result.size {
-    result[back] == if (old self).is_false_restart(back, trap) { some(:withdrawn) } else { none }
-  }
-
-  claim @earlier.size + result.count(event => event is some(:withdrawn)) == old @earlier.size
-
-  var revised = List<Event?>(), standing = List<Run>()
-  for back in 0..@earlier.size {
-    invariant standing.size + revised.count(event => event is some(:withdrawn)) == back
-
-    if @is_false_restart(back, trap) {
-      revised.push(:withdrawn)
-    } else {
-      revised.push(none)
-      standing.push(@run_at(back))
-    }
-  }
-
-  standing.push(@run_at(@earlier.size))
-  @run = standing.remove(0)
-  @earlier = standing
-  revised
 }
 
 // Later traps are measured against the newest one, so that drift doesn't build up.
@@ -548,15 +450,6 @@ fn Tracker.advance_to(edit self, trap: Sighting) {
     @run.may_be_stale = false
     @earlier.truncate(1)
   }
-}
-
-// The trap is new, and no earlier counter explains it. It also comes too long after the start to
-// have been held up along with it, or for a trap from before the start to be still on its way.
-fn Tracker.is_run_backed_by(self, trap: Sighting) -> Bool {
-  not trap.is_copy
-    and not trap.is_old_copy
-    and not @run.may_have_overtaken(trap)
-    and not @earlier.any(run => run.may_have_sent(trap))
 }
 
 // Returns the run as it is once this trap of its own has arrived.
