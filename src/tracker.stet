@@ -1,7 +1,7 @@
 // Follows one inverter from trap to trap, and decides when it restarted.
 must not panic
 
-part withdrawal
+part withdrawal, upgrades
 
 import server/store
 import ./history { Doubt, Entry, Event }
@@ -26,9 +26,8 @@ pub data Run {
   announcement: Start?,
   counter: Counter,
   follows_a_missed_run: Bool = false,  // The history has a doubt that says so.
-  has_stuck: Bool = false,  // The history has a doubt that says so.
-  may_be_stale: Bool = false,  // It hasn't been borne out, so it may rest only on stale traps.
-  backers: u8 = 0,  // how many new traps speak for it, up to backers_needed
+  has_stuck: Bool = false,             // The history has a doubt that says so.
+  standing: Standing = :tentative(backers_needed),
 }
 
 // The run that a doubtful trap would be from, if it's taken at its word. Later traps show whether
@@ -53,20 +52,6 @@ pub type Tracker {
   // the run that was current until the newest trap withdrew it
   pub readonly withdrawn: Run? = none,
 }
-
-pub Tracker is store.Row {
-  version = 2
-
-  fn upgrade(take old: TrackerV1) -> Tracker {
-    earlier: List<Run> = if old.previous is some(previous) { [previous] } else { [] }
-    Tracker { run: old.run, latest: old.latest, rival: old.rival, earlier }
-  }
-}
-
-// This is how earlier builds saved a tracker.
-data TrackerV1 { run: Run, latest: Moment, rival: Rival? = none, previous: Run? = none }
-
-pub TrackerV1 is store.Row
 
 // The run that began this many starts before the current one.
 pub fn Tracker.run_at(self, back: Size) -> Run {
@@ -130,7 +115,7 @@ pub fn begin(trap: Sighting) -> (Tracker, Outcome) {
 
 fn run_of(trap: Sighting) -> Run {
   announcement = if trap.is_warm_without_reset() { none } else { trap.start }
-  Run { started: trap.zero(), announcement, counter: trap.counter(), may_be_stale: true }
+  Run { started: trap.zero(), announcement, counter: trap.counter() }
 }
 
 // Moves its runs forward by a correction of the date. What the history shows keeps its dates.
@@ -445,11 +430,11 @@ fn Tracker.follow(edit self, trap: Sighting, edit outcome: Outcome) {
 fn Tracker.advance_to(edit self, trap: Sighting) {
   @run.counter = trap.counter()
   @withdrawn = none
-  if @run.backers < backers_needed and @is_run_backed_by(trap) { @run.backers += 1 }
-  if @run.backers == backers_needed {
-    @run.may_be_stale = false
-    @earlier.truncate(1)
+  if @run.standing is not :borne_out and @is_run_backed_by(trap) {
+    @run.standing = @run.standing.backed()
   }
+
+  if @run.standing is :borne_out { @earlier.truncate(1) }
 }
 
 // Returns the run as it is once this trap of its own has arrived.

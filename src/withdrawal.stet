@@ -10,6 +10,20 @@ pub const max_earlier_runs = 32
 // so fewer than this never keep a false restart counted.
 const backers_needed = 3
 
+type Lacking = u8 where 1 <= it <= backers_needed
+
+// How sure it is that a run's start was real. A case's number is how many backers it still lacks.
+pub type Standing =
+  | tentative(Lacking)  // It has never been borne out, so it may rest only on stale traps.
+  | borne_out
+  | challenged(Lacking)  // It was borne out, but then a trap contradicted it.
+
+table Standing.backed(self) -> Standing {
+  :tentative(1) or :challenged(1) or :borne_out => :borne_out
+  :tentative(lacking)                           => :tentative(lacking - 1)
+  :challenged(lacking)                          => :challenged(lacking - 1)
+}
+
 // ## Finding a false restart
 
 fn Tracker.shows_a_false_restart(self, trap: Sighting) -> Bool {
@@ -23,12 +37,11 @@ fn Tracker.shows_a_false_restart(self, trap: Sighting) -> Bool {
 }
 
 // A very late trap from a still older run can speak against a real restart. So one that's been
-// borne out only loses a backer to the first trap that does, and is withdrawn by the second.
+// borne out is only challenged by the first trap that does, and is withdrawn by the second.
 fn Tracker.is_false_restart(self, back: Size, trap: Sighting) -> Bool {
   require back < @earlier.size
 
-  run = @run_at(back)
-  @is_contradicted(back, trap) and (run.may_be_stale or run.backers < backers_needed)
+  @is_contradicted(back, trap) and @run_at(back).standing is not :borne_out
 }
 
 // A trap that's held up for longer than max_delay can pass for a restart. It's found out when a
@@ -40,7 +53,7 @@ fn Tracker.is_contradicted(self, back: Size, trap: Sighting) -> Bool {
   run = @run_at(back)
   trap.surely_began_before(min(run.started, @run.started))
     and not run.may_have_overtaken(trap)
-    and (run.may_be_stale or not run.counter.fits(trap, max_delay))
+    and (run.standing is :tentative(_) or not run.counter.fits(trap, max_delay))
     and @earlier[back..].any(older => older.ran_past(run.started, trap))
 }
 
@@ -58,10 +71,10 @@ fn Run.may_have_sent(self, trap: Sighting) -> Bool {
 
 // ## Withdrawing it
 
-// Takes a backer from a run that's borne out, so that the next such trap can withdraw it.
+// Challenges a run that's borne out, so that the next such trap can withdraw it.
 fn Tracker.weigh_against_run(edit self, trap: Sighting) {
-  if @run.backers == backers_needed and not @earlier.is_empty() and @is_contradicted(0, trap) {
-    @run.backers -= 1
+  if @run.standing is :borne_out and not @earlier.is_empty() and @is_contradicted(0, trap) {
+    @run.standing = :challenged(1)
   }
 }
 
@@ -113,5 +126,5 @@ fn Tracker.is_run_backed_by(self, trap: Sighting) -> Bool {
 
 // A run that has been borne out really did end the ones before it.
 fn Tracker.forget_ended_runs(edit self) {
-  if not @run.may_be_stale { @earlier.clear() }
+  if @run.standing is not :tentative(_) { @earlier.clear() }
 }
