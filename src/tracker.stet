@@ -48,9 +48,9 @@ pub type Tracker {
   pub readonly run: Run,
   pub readonly latest: Moment,  // the time of the newest entry in the history
   pub readonly rival: Rival? = none,
+  // withdrawal.stet says what goes in these two, and for how long.
   pub readonly earlier: List<Run> = [],  // the runs that may turn out to be going on, latest first
-  // the run that was current until the newest trap withdrew it
-  pub readonly withdrawn: Run? = none,
+  pub readonly withdrawn: Run? = none,   // a withdrawn run that may yet count again
 }
 
 // The run that began this many starts before the current one.
@@ -338,8 +338,9 @@ pub fn Tracker.observe(edit self, trap: Sighting) -> Outcome {
   claim every entry in result.added { old @latest <= entry.at <= @latest }
   claim every i in 1..result.added.size { result.added[i - 1].at <= result.added[i].at }
 
+  // A trap bears first on the restarts that are already counted, and then on the current run.
   var outcome = Outcome { verdict: @judge(trap) }
-  if outcome.verdict is not :withdraws_restart { @weigh_against_run(trap) }
+  @reconsider_restarts(trap, edit outcome)
   match outcome.verdict {
     :restart if not @rival_fits(trap) => @restart(run_of(trap), edit outcome)
     :restart | :confirms_restart => {
@@ -350,13 +351,6 @@ pub fn Tracker.observe(edit self, trap: Sighting) -> Outcome {
       _ = @end_doubt(trap, edit outcome)
       @advance_to(trap)
       @add(trap.arrived, :counter_jump, edit outcome)
-    }
-    :withdraws_restart => {
-      withdrawn: Run? = if @is_false_restart(0, trap) { @run } else { none }
-      outcome.revised = @withdraw_false_restarts(trap)
-      if @run.may_have_sent(trap) { @follow(trap, edit outcome) }
-      @withdrawn = withdrawn
-      @forget_ended_runs()
     }
     :announcement => {
       @run.announcement = trap.start
@@ -384,7 +378,7 @@ pub fn Tracker.observe(edit self, trap: Sighting) -> Outcome {
       @add(trap.arrived, :doubt(:stuck_at_zero), edit outcome)
     }
     :doubtful(doubt) => @suspect(trap, doubt, edit outcome)
-    :first | :duplicate | :late => {}
+    :first | :duplicate | :late | :withdraws_restart => {}
   }
 
   @doubt_start_without_reset(trap, edit outcome)
@@ -402,11 +396,7 @@ fn Tracker.doubt_start_without_reset(edit self, trap: Sighting, edit outcome: Ou
 fn Tracker.restart(edit self, run: Run, edit outcome: Outcome) {
   @leave_in_doubt(run.started, edit outcome)
   @add(run.started, :restart(run.announcement), edit outcome)
-  @forget_ended_runs()
-  @earlier.insert(0, @run)
-  @earlier.truncate(max_earlier_runs)
-  @run = run
-  @withdrawn = none
+  @switch_to(run)
 }
 
 // Later traps are measured against the newest one, so that drift doesn't build up.
@@ -429,12 +419,7 @@ fn Tracker.follow(edit self, trap: Sighting, edit outcome: Outcome) {
 
 fn Tracker.advance_to(edit self, trap: Sighting) {
   @run.counter = trap.counter()
-  @withdrawn = none
-  if @run.standing is not :borne_out and @is_run_backed_by(trap) {
-    @run.standing = @run.standing.backed()
-  }
-
-  if @run.standing is :borne_out { @earlier.truncate(1) }
+  @support_run(trap)
 }
 
 // Returns the run as it is once this trap of its own has arrived.

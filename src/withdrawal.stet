@@ -1,4 +1,14 @@
 // Finds the restarts that stale traps only passed for, and withdraws them.
+//
+// A trap that's held up for longer than max_delay looks like a restart, and is counted as one. So a
+// run that ends is kept in `earlier`, in case a later trap shows that its counter ran on. Such a
+// trap *contradicts* the restarts since then. A new trap that only the current run can explain is a
+// *backer* of that run's restart, and enough of them *bear it out*.
+//
+// The contradicting trap may itself be a late one, from a still older run. There are two defenses:
+// - A restart that's been borne out is only challenged by the first, and withdrawn by the second.
+// - If the current run is withdrawn, it's kept in `withdrawn` and can count again. That lasts until
+//   a later trap moves the restored run's counter on, starts a run or withdraws one.
 part of tracker
 
 // How many runs before the current one are remembered, and so how many restarts in a row can be
@@ -36,16 +46,13 @@ fn Tracker.shows_a_false_restart(self, trap: Sighting) -> Bool {
   false
 }
 
-// A very late trap from a still older run can speak against a real restart. So one that's been
-// borne out is only challenged by the first trap that does, and is withdrawn by the second.
 fn Tracker.is_false_restart(self, back: Size, trap: Sighting) -> Bool {
   require back < @earlier.size
 
   @is_contradicted(back, trap) and @run_at(back).standing is not :borne_out
 }
 
-// A trap that's held up for longer than max_delay can pass for a restart. It's found out when a
-// trap from an earlier counter shows that it ran on, well after it should have stopped.
+// The trap is from an earlier counter, and shows that it ran on well after it should have stopped.
 // Fitting that counter isn't enough, since days of drift let it fit a late trap of this run's too.
 fn Tracker.is_contradicted(self, back: Size, trap: Sighting) -> Bool {
   require back < @earlier.size
@@ -71,16 +78,33 @@ fn Run.may_have_sent(self, trap: Sighting) -> Bool {
 
 // ## Withdrawing it
 
-// Challenges a run that's borne out, so that the next such trap can withdraw it.
-fn Tracker.weigh_against_run(edit self, trap: Sighting) {
-  if @run.standing is :borne_out and not @earlier.is_empty() and @is_contradicted(0, trap) {
+// Withdraws the restarts that the trap contradicts, or challenges the current run's if that's been
+// borne out. A challenge has no verdict of its own, as the trap may also be a duplicate or
+// doubtful.
+fn Tracker.reconsider_restarts(edit self, trap: Sighting, edit outcome: Outcome) {
+  if @earlier.is_empty() { return }
+  if outcome.verdict is :withdraws_restart {
+    @withdraw(trap, edit outcome)
+  } else if @run.standing is :borne_out and @is_contradicted(0, trap) {
     @run.standing = :challenged(1)
   }
 }
 
+fn Tracker.withdraw(edit self, trap: Sighting, edit outcome: Outcome) {
+  require not @earlier.is_empty()
+
+  ousted: Run? = if @is_false_restart(0, trap) { @run } else { none }
+  outcome.revised = @remove_false_runs(trap)
+  if @run.may_have_sent(trap) { @follow(trap, edit outcome) }
+
+  // Following a trap clears `withdrawn`. This trap mustn't, since it's the one that may be late.
+  @withdrawn = ousted
+  @forget_ended_runs(keeping: 0)
+}
+
 // Returns what becomes of each start that could be withdrawn. The current one may stand though some
 // before it don't, since a real restart can overtake the trap.
-fn Tracker.withdraw_false_restarts(edit self, trap: Sighting) -> List<Event?> {
+fn Tracker.remove_false_runs(edit self, trap: Sighting) -> List<Event?> {
   claim result.size == old @earlier.size and @latest == old @latest and @rival == old @rival
   claim every back in 0..result.size {
     result[back] == if (old self).is_false_restart(back, trap) { some(:withdrawn) } else { none }
@@ -88,32 +112,41 @@ fn Tracker.withdraw_false_restarts(edit self, trap: Sighting) -> List<Event?> {
 
   claim @earlier.size + result.count(event => event is some(:withdrawn)) == old @earlier.size
 
-  var revised = List<Event?>(), standing = List<Run>()
+  var revised = List<Event?>(), kept = List<Run>()
   for back in 0..@earlier.size {
-    invariant standing.size + revised.count(event => event is some(:withdrawn)) == back
+    invariant kept.size + revised.count(event => event is some(:withdrawn)) == back
 
     if @is_false_restart(back, trap) {
       revised.push(:withdrawn)
     } else {
       revised.push(none)
-      standing.push(@run_at(back))
+      kept.push(@run_at(back))
     }
   }
 
-  standing.push(@run_at(@earlier.size))
-  @run = standing.remove(0)
-  @earlier = standing
+  kept.push(@run_at(@earlier.size))
+  @run = kept.remove(0)
+  @earlier = kept
   revised
 }
 
-// The run that was just withdrawn, if the trap goes on from it. As a rival it can count again,
-// since the trap that withdrew it may only have been a late one.
+// The withdrawn run, if the trap goes on from it. It then becomes a rival, and can count again.
 fn Tracker.resumed_run(self, trap: Sighting) -> Run? {
   run = try @withdrawn
   if run.counter.fits(trap, max_delay) { run.after(trap) } else { none }
 }
 
 // ## Bearing a restart out
+
+// The trap has moved the current run's counter on, which speaks for that run.
+fn Tracker.support_run(edit self, trap: Sighting) {
+  @withdrawn = none
+  if @run.standing is not :borne_out and @is_run_backed_by(trap) {
+    @run.standing = @run.standing.backed()
+  }
+
+  @forget_ended_runs(keeping: 1)
+}
 
 // The trap is new, and no earlier counter explains it. It also comes too long after the start to
 // have been held up along with it, or for a trap from before the start to be still on its way.
@@ -124,7 +157,19 @@ fn Tracker.is_run_backed_by(self, trap: Sighting) -> Bool {
     and not @earlier.any(run => run.may_have_sent(trap))
 }
 
-// A run that has been borne out really did end the ones before it.
-fn Tracker.forget_ended_runs(edit self) {
-  if @run.standing is not :tentative(_) { @earlier.clear() }
+// ## Remembering earlier runs
+
+// Makes a new run the current one.
+fn Tracker.switch_to(edit self, run: Run) {
+  @forget_ended_runs(keeping: 0)
+  @earlier.insert(0, @run)
+  @earlier.truncate(max_earlier_runs)
+  @run = run
+  @withdrawn = none
+}
+
+// A run that has ever been borne out really did end the ones before it. The one just before is kept
+// for two traps to go back to, but only until the next restart or withdrawal.
+fn Tracker.forget_ended_runs(edit self, keeping: Size) {
+  if @run.standing is not :tentative(_) { @earlier.truncate(keeping) }
 }
