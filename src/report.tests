@@ -1,5 +1,5 @@
-// Compares the report's lines with those of a slow model, which follows README.md's description of
-// a report and shares no code with the real one.
+// Compares the report's lines with those of a slow model, which follows the rules in README.md and
+// NOTES.md, and shares no code with the real one.
 import random
 import time
 import ./history { Event }
