@@ -217,8 +217,8 @@ pub fn a_late_trap_withdraws_no_restart(
 
 // The run hasn't been borne out, or is known from nothing but the trap that it was dated by.
 spec fn rests_on_stale_traps(run: Run) -> Bool {
-  run.standing is :tentative(_)
-    or (run.standing is :challenged(3)
+  run.may_be_stale
+    or (run.credit == 0
       and run.started.micros() == run.counter.heard.micros() - tick * run.counter.ticks)
 }
 

@@ -1,7 +1,7 @@
 // Follows one inverter from trap to trap, and decides when it restarted.
 must not panic
 
-part withdrawal, upgrades
+part withdrawal
 
 import server/store
 import ./history { Doubt, Entry, Event }
@@ -27,8 +27,12 @@ pub data Run {
   counter: Counter,
   follows_a_missed_run: Bool = false,  // The history has a doubt that says so.
   has_stuck: Bool = false,             // The history has a doubt that says so.
-  standing: Standing = :tentative(backers_needed),
+  // These two are how its `standing` is saved, which withdrawal.stet explains.
+  may_be_stale: Bool = false,
+  credit: u8 = 0,
 }
+
+pub Run is store.Row { credit as "backers" }
 
 // The run that a doubtful trap would be from, if it's taken at its word. Later traps show whether
 // that run's counter or the current one's is really running.
@@ -52,6 +56,20 @@ pub type Tracker {
   pub readonly earlier: List<Run> = [],  // the runs that may turn out to be going on, latest first
   pub readonly withdrawn: Run? = none,   // a withdrawn run that may yet count again
 }
+
+pub Tracker is store.Row {
+  version = 2
+
+  fn upgrade(take old: TrackerV1) -> Tracker {
+    earlier: List<Run> = if old.previous is some(previous) { [previous] } else { [] }
+    Tracker { run: old.run, latest: old.latest, rival: old.rival, earlier }
+  }
+}
+
+// This is how earlier builds saved a tracker.
+data TrackerV1 { run: Run, latest: Moment, rival: Rival? = none, previous: Run? = none }
+
+pub TrackerV1 is store.Row
 
 // The run that began this many starts before the current one.
 pub fn Tracker.run_at(self, back: Size) -> Run {
@@ -115,7 +133,7 @@ pub fn begin(trap: Sighting) -> (Tracker, Outcome) {
 
 fn run_of(trap: Sighting) -> Run {
   announcement = if trap.is_warm_without_reset() { none } else { trap.start }
-  Run { started: trap.zero(), announcement, counter: trap.counter() }
+  Run { started: trap.zero(), announcement, counter: trap.counter(), may_be_stale: true }
 }
 
 // Moves its runs forward by a correction of the date. What the history shows keeps its dates.

@@ -407,12 +407,8 @@ test "a counter that has jumped doesn't withdraw its own restart when drift blur
   expect story.history[1..] == [entry(1000s, :restart(:cold)), entry(2100s, :counter_jump)]
 }
 
-fn saved_run(started: Duration) -> RunV1 {
-  RunV1 { started: at(started), announcement: :cold, counter: cold(started, 0s).counter() }
-}
-
 test "a run that an earlier build saved needs as many backers as it did there" {
-  (may_be_stale, backers, lacking) = each(
+  (may_be_stale, credit, lacking) = each(
     (true, 0, 3),
     (true, 1, 2),
     (true, 2, 1),
@@ -421,18 +417,18 @@ test "a run that an earlier build saved needs as many backers as it did there" {
     (false, 1, 2),
     (false, 0, 3),
   )
-  var run = Run.upgrade(RunV1 { ..saved_run(0s), may_be_stale, backers: u8(backers) })
+  var run = Run { ..run_of(cold(0s, 0s)), may_be_stale, credit: u8(credit) }
   for _ in 0..lacking {
-    expect run.standing is not :borne_out and (run.standing is :tentative(_)) == may_be_stale
-    run.standing = run.standing.backed()
+    expect run.standing() == if may_be_stale { :tentative } else { :challenged }
+    run.add_backer()
   }
 
-  expect run.standing is :borne_out
+  expect run.standing() is :borne_out
 }
 
 test "a tracker that an earlier build saved can still withdraw its latest restart" {
-  run = Run.upgrade(saved_run(5m))
-  previous = Run.upgrade(saved_run(0s))
+  run = Run { started: at(5m), announcement: :cold, counter: cold(5m, 0s).counter() }
+  previous = Run { ..run, started: at(0s), counter: cold(0s, 0s).counter() }
   var tracker = Tracker.upgrade(TrackerV1 { run, latest: at(5m), previous })
   expect tracker.observe(trap(10m, 10m)).verdict is :withdraws_restart
   expect tracker.run.started == at(0s)

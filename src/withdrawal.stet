@@ -20,19 +20,30 @@ pub const max_earlier_runs = 32
 // so fewer than this never keep a false restart counted.
 const backers_needed = 3
 
-type Lacking = u8 where 1 <= it <= backers_needed
+// ## A run's standing
 
-// How sure it is that a run's start was real. A case's number is how many backers it still lacks.
-pub type Standing =
-  | tentative(Lacking)  // It has never been borne out, so it may rest only on stale traps.
+// How sure it is that a run's start was real.
+type Standing =
+  | tentative  // It has never been borne out, so it may rest only on stale traps.
   | borne_out
-  | challenged(Lacking)  // It was borne out, but then a trap contradicted it.
+  | challenged  // It was borne out, but then a trap contradicted it.
 
-table Standing.backed(self) -> Standing {
-  :tentative(1) or :challenged(1) or :borne_out => :borne_out
-  :tentative(lacking)                           => :tentative(lacking - 1)
-  :challenged(lacking)                          => :challenged(lacking - 1)
+// Everything else goes by this, and not by the two fields that it's saved in. A run's `credit` goes
+// up by one for each backer and down by one for a challenge. It `may_be_stale` until that first
+// gets to backers_needed. Builds that counted no backers saved a borne-out run with no credit, so
+// it's read as challenged.
+fn Run.standing(self) -> Standing {
+  if @may_be_stale { return :tentative }
+  if @credit < backers_needed { :challenged } else { :borne_out }
 }
+
+fn Run.add_backer(edit self) {
+  if @credit < backers_needed { @credit += 1 }
+  if @credit == backers_needed { @may_be_stale = false }
+}
+
+// One more backer bears it out again.
+fn Run.challenge(edit self) { @credit = backers_needed - 1 }
 
 // ## Finding a false restart
 
@@ -49,7 +60,7 @@ fn Tracker.shows_a_false_restart(self, trap: Sighting) -> Bool {
 fn Tracker.is_false_restart(self, back: Size, trap: Sighting) -> Bool {
   require back < @earlier.size
 
-  @is_contradicted(back, trap) and @run_at(back).standing is not :borne_out
+  @is_contradicted(back, trap) and @run_at(back).standing() is not :borne_out
 }
 
 // The trap is from an earlier counter, and shows that it ran on well after it should have stopped.
@@ -60,7 +71,7 @@ fn Tracker.is_contradicted(self, back: Size, trap: Sighting) -> Bool {
   run = @run_at(back)
   trap.surely_began_before(min(run.started, @run.started))
     and not run.may_have_overtaken(trap)
-    and (run.standing is :tentative(_) or not run.counter.fits(trap, max_delay))
+    and (run.standing() is :tentative or not run.counter.fits(trap, max_delay))
     and @earlier[back..].any(older => older.ran_past(run.started, trap))
 }
 
@@ -85,8 +96,8 @@ fn Tracker.reconsider_restarts(edit self, trap: Sighting, edit outcome: Outcome)
   if @earlier.is_empty() { return }
   if outcome.verdict is :withdraws_restart {
     @withdraw(trap, edit outcome)
-  } else if @run.standing is :borne_out and @is_contradicted(0, trap) {
-    @run.standing = :challenged(1)
+  } else if @run.standing() is :borne_out and @is_contradicted(0, trap) {
+    @run.challenge()
   }
 }
 
@@ -141,9 +152,7 @@ fn Tracker.resumed_run(self, trap: Sighting) -> Run? {
 // The trap has moved the current run's counter on, which speaks for that run.
 fn Tracker.support_run(edit self, trap: Sighting) {
   @withdrawn = none
-  if @run.standing is not :borne_out and @is_run_backed_by(trap) {
-    @run.standing = @run.standing.backed()
-  }
+  if @run.standing() is not :borne_out and @is_run_backed_by(trap) { @run.add_backer() }
 
   @forget_ended_runs(keeping: 1)
 }
@@ -171,5 +180,5 @@ fn Tracker.switch_to(edit self, run: Run) {
 // A run that has ever been borne out really did end the ones before it. The one just before is kept
 // for two traps to go back to, but only until the next restart or withdrawal.
 fn Tracker.forget_ended_runs(edit self, keeping: Size) {
-  if @run.standing is not :tentative(_) { @earlier.truncate(keeping) }
+  if @run.standing() is not :tentative { @earlier.truncate(keeping) }
 }
